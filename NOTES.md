@@ -1,0 +1,19 @@
+# Notes
+
+## Open questions about the spec
+- **An item arrives for an excused value. Is that value present or excused?** It can only be counted
+  once. It is present: an excuse says that a value needn't come, not that it mustn't.
+- **Does an excused value break an unbroken stretch?** It does. A stretch of present values holds
+  nothing but values that arrived.
+- **Is a gap "of a wanted size" exactly that size?** It is that size or larger, since otherwise no
+  gap could be tighter than another.
+
+## Rules that must always hold
+1. Every value that I expect is counted exactly once, as present, excused or missing.
+2. A value that never arrived, and that I didn't excuse, is always in a gap. A value that arrived,
+   or that I excused, never is.
+3. A gap is as wide as it can be, and so is an unbroken stretch.
+4. None of my items goes unnoticed. Each one makes its value present or is reported as a stray, and
+   a value that came more than once is reported with all of its items.
+5. If a gap of the size that I want exists, I get one, and none is earlier (or tighter).
+6. The work depends on how many items and excuses I give, however wide the gaps are.
