@@ -1,0 +1,63 @@
+import series { Series, Stray }
+import ./helpers { ends, integers, invoices, multiples_of, rounded_multiples_of }
+
+test "items in any order give unbroken stretches and gaps, out to the bounds" {
+  report = Series(integers(), 1, 12).audit([8, 3, 4, 2, 9])
+  expect ends(report.present()) == [(2, 4), (8, 9)]
+  expect ends(report.gaps()) == [(1, 1), (5, 7), (10, 12)]
+  expect report.count(:present) == 5 and report.count(:missing) == 7
+}
+
+test "a stretch is given in the user's values, and measured in steps" {
+  report = Series(multiples_of(10), -20, 50).audit([-20, 50])
+  expect ends(report.gaps()) == [(-10, 40)]
+  expect report.gaps()[0].size() == 6
+}
+
+test "strays are reported in the order of the items, and fill no gap" {
+  report = Series(invoices(), "INV-001", "INV-003")
+    .audit(["INV-004", "INV-001", "receipt", "INV-2", "INV-000"])
+
+  expect ends(report.gaps()) == [("INV-002", "INV-003")]
+  expect report.strays == [
+    Stray { value: "INV-004", index: 0, reason: :out_of_bounds },
+    Stray { value: "receipt", index: 2, reason: :off_step },
+    Stray { value: "INV-2", index: 3, reason: :off_step },
+    Stray { value: "INV-000", index: 4, reason: :out_of_bounds },
+  ]
+}
+
+test "an item between two steps is a stray, even if place_of rounds it" {
+  stepping = each(multiples_of(5), rounded_multiples_of(5))
+  report = Series(stepping, 0, 10).audit([7])
+  expect report.strays == [Stray { value: 7, index: 0, reason: :off_step }]
+  expect report.count(:missing) == 3
+}
+
+test "value_at isn't asked for a wild item's place, where it would overflow" {
+  report = Series(rounded_multiples_of(5), 0, 10).audit([Int.min_value()])
+  expect report.strays.map(stray => stray.reason) == [:out_of_bounds]
+}
+
+test "bounds between two steps take in only the values between them" {
+  expect ends(Series(multiples_of(5), -7, 13).audit([]).gaps()) == [(-5, 10)]
+}
+
+test "bounds with no value between them expect nothing" {
+  report = Series(multiples_of(5), 6, 9).audit([5])
+  expect report.stretches.is_empty()
+  expect report.strays == [Stray { value: 5, index: 0, reason: :out_of_bounds }]
+}
+
+test "bounds that are backward or have no place are refused" {
+  expect Series(integers(), 2, 1) fails :backward
+  expect Series(multiples_of(5), 6, 5) fails :backward
+  expect Series(invoices(), "first", "INV-009") fails :first_has_no_place
+  expect Series(invoices(), "INV-001", "last") fails :last_has_no_place
+  expect Series(rounded_multiples_of(5), 7, 20) fails :first_has_no_place
+}
+
+test "a gap may hold more values than an Int can count" {
+  report = Series(integers(), Int.min_value(), Int.max_value()).audit([])
+  expect report.count(:missing) == i128(1) << 64
+}
