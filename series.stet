@@ -42,6 +42,8 @@ pub type Series<Value: Owned + Copy + Equal> {
   stepping: Stepping<Value>,
   // The places of the expected values, or none if both bounds fall between the same two steps.
   pub readonly bounds: Span?,
+  // The places of each excuse, in the order that they were given.
+  pub readonly excuses: List<Span> = [],
 }
 
 // Consecutive values that have the same status. Both ends are included.
@@ -67,6 +69,12 @@ pub fn Series.new(take stepping: Stepping<Value>, first: Value, last: Value) -> 
     fails RangeError {
   bounds = stepping.span_between(first, last)
   Series { stepping, bounds }
+}
+
+// Lets the values from `first` to `last` be absent. Either may fall between two steps. Excuses may
+// overlap, and may reach outside the bounds.
+pub fn Series.excuse(edit self, first: Value, last: Value) fails RangeError {
+  if @stepping.span_between(first, last) is some(span) { @excuses.push(span) }
 }
 
 // Compares the items, which may be in any order, with what's expected.
@@ -95,7 +103,8 @@ fn Series.judge(self, value: Value) -> Verdict {
 
 fn Series.stretches(self, arrived: [Int]) -> List<Stretch<Value>> {
   bounds = @bounds else return []
-  places.divide(bounds, arrived, []).map(run => Stretch {
+  excuses = @excuses.sorted_by(span => span.first)
+  places.divide(bounds, arrived, excuses).map(run => Stretch {
     status: run.status,
     first: @stepping.value_at(run.span.first),
     last: @stepping.value_at(run.span.last),
@@ -129,6 +138,9 @@ fn Stepping.half_steps(self, value: Value) -> i128? {
 
 // The unbroken stretches of values that arrived.
 pub fn Report.present(self) -> List<Stretch<Value>> { @with_status(:present) }
+
+// The stretches of values that didn't arrive, and were excused.
+pub fn Report.excused(self) -> List<Stretch<Value>> { @with_status(:excused) }
 
 // The stretches of values that didn't arrive, and weren't excused.
 pub fn Report.gaps(self) -> List<Stretch<Value>> { @with_status(:missing) }
