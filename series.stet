@@ -57,9 +57,14 @@ pub type StrayReason = off_step | out_of_bounds
 // An item that isn't an expected value. The index is its position in the items.
 pub data Stray<Value> { value: Value, index: Size, reason: StrayReason }
 
+// An expected value that came more than once. The indexes are those of all its items, in order.
+pub data Repeat<Value> { value: Value, indexes: List<Size> }
+
 pub data Report<Value: Owned + Copy> {
   // Every expected value is in exactly one of these. They're in the order of the series.
   stretches: List<Stretch<Value>>,
+  // In the order of the series.
+  repeats: List<Repeat<Value>>,
   // In the order of the items.
   strays: List<Stray<Value>>,
 }
@@ -79,17 +84,24 @@ pub fn Series.excuse(edit self, first: Value, last: Value) fails RangeError {
 
 // Compares the items, which may be in any order, with what's expected.
 pub fn Series.audit(self, items: [Value]) -> Report<Value> {
-  var arrived = List<Int>(), strays = List<Stray<Value>>()
+  var arrivals = List<Arrival>(), strays = List<Stray<Value>>()
   for index, value in items {
     match @judge(value) {
-      :expected(place) => arrived.push(place)
+      :expected(place) => arrivals.push(Arrival { place, index })
       :stray(reason) => strays.push(Stray { value, index, reason })
     }
   }
 
-  arrived.sort()
-  Report { stretches: @stretches(arrived), strays }
+  arrivals.sort_by_int(arrival => arrival.place)
+  Report {
+    stretches: @stretches(arrivals.map(arrival => arrival.place)),
+    repeats: find_repeats(items, arrivals),
+    strays,
+  }
 }
+
+// An item that is an expected value.
+type Arrival { place: Int, index: Size }
 
 type Verdict = expected(Int) | stray(StrayReason)
 
@@ -109,6 +121,14 @@ fn Series.stretches(self, arrived: [Int]) -> List<Stretch<Value>> {
     first: @stepping.value_at(run.span.first),
     last: @stepping.value_at(run.span.last),
     places: run.span,
+  })
+}
+
+// The arrivals have to be sorted by place.
+fn find_repeats<Value: Owned + Copy>(items: [Value], arrivals: [Arrival]) -> List<Repeat<Value>> {
+  arrivals.chunks_by(arrival => arrival.place).filter(same => same.size > 1).map(same => Repeat {
+    value: items[same[0].index],
+    indexes: same.map(arrival => arrival.index),
   })
 }
 
@@ -147,6 +167,13 @@ pub fn Report.gaps(self) -> List<Stretch<Value>> { @with_status(:missing) }
 
 fn Report.with_status(self, status: Status) -> List<Stretch<Value>> {
   @stretches.filter(stretch => stretch.status == status)
+}
+
+// Whether nothing is missing, repeated or stray.
+pub fn Report.is_clean(self) -> Bool {
+  @stretches.all(stretch => stretch.status != :missing)
+    and @repeats.is_empty()
+    and @strays.is_empty()
 }
 
 // The number of expected values that have this status.

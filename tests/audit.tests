@@ -1,4 +1,4 @@
-import series { Series, Stray }
+import series { Repeat, Series, Stray }
 import ./helpers { ends, integers, invoices, multiples_of, rounded_multiples_of }
 
 test "items in any order give unbroken stretches and gaps, out to the bounds" {
@@ -37,6 +37,27 @@ test "an item between two steps is a stray, even if place_of rounds it" {
 test "value_at isn't asked for a wild item's place, where it would overflow" {
   report = Series(rounded_multiples_of(5), 0, 10).audit([Int.min_value()])
   expect report.strays.map(stray => stray.reason) == [:out_of_bounds]
+}
+
+test "a repeated value is present once, and is reported with all of its items" {
+  report = Series(integers(), 1, 5).audit([4, 2, 4, 3, 2, 4])
+  expect report.count(:present) == 3
+  expect report.repeats
+    == [Repeat { value: 2, indexes: [1, 4] }, Repeat { value: 4, indexes: [0, 2, 5] }]
+}
+
+test "a stray that comes twice is two strays, and not a repeat" {
+  report = Series(integers(), 1, 5).audit([9, 9])
+  expect report.strays.size == 2 and report.repeats.is_empty()
+}
+
+test "a report is clean only if it has no gap, repeat or stray" {
+  var expected = Series(integers(), 1, 3)
+  expected.excuse(2, 2)
+  expect expected.audit([3, 1]).is_clean()
+  expect not expected.audit([1]).is_clean()
+  expect not expected.audit([1, 3, 3]).is_clean()
+  expect not expected.audit([1, 3, 4]).is_clean()
 }
 
 test "bounds between two steps take in only the values between them" {
