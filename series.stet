@@ -185,3 +185,15 @@ pub fn Report.count(self, status: Status) -> i128 {
 
   total
 }
+
+// Returns the earliest gap that has at least `size` values.
+pub fn Report.first_gap(self, size: i128) -> Stretch<Value>? {
+  @stretches.first_where(stretch => stretch.has_room_for(size))
+}
+
+// Returns the smallest gap that has at least `size` values, or the earliest of those that tie.
+pub fn Report.tightest_gap(self, size: i128) -> Stretch<Value>? {
+  @stretches.filter(stretch => stretch.has_room_for(size)).min_by(stretch => stretch.size())
+}
+
+fn Stretch.has_room_for(self, size: i128) -> Bool { @status == :missing and @size() >= size }
