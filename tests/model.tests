@@ -1,0 +1,140 @@
+// Compares the package with a model that visits every expected value, and knows nothing of places.
+import series { Repeat, Series, Status, Stray }
+import ./helpers { integers, multiples_of }
+
+// With so few numbers, items and excuses often meet.
+type Number = Int where -12 <= it <= 12
+type Step = Int where 1 <= it <= 3
+type Range = (Number, Number)
+
+data Model { step: Step, bounds: Range, excuses: List<Range>, items: List<Int> }
+data ModelStretch { status: Status, first: Int, last: Int, size: i128 }
+
+fn covers(range: Range, value: Int) -> Bool { range.0 <= value <= range.1 }
+
+fn Model.values(self) -> List<Int> {
+  List.filled_by(25, i => i - 12).filter(value => value % @step == 0 and covers(@bounds, value))
+}
+
+fn Model.status(self, value: Int) -> Status {
+  if @items.has(value) { return :present }
+  if @excuses.any(range => covers(range, value)) { :excused } else { :missing }
+}
+
+fn Model.stretches(self) -> List<ModelStretch> {
+  values = @values()
+  values.chunks_by(value => @status(value)).map(same => ModelStretch {
+    status: @status(same[0]),
+    first: same[0],
+    last: same[same.size - 1],
+    size: same.size,
+  })
+}
+
+fn Model.repeats(self) -> List<Repeat<Int>> {
+  var repeats = List<Repeat<Int>>()
+  for value in @values() {
+    var indexes = List<Size>()
+    for index, item in @items {
+      if item == value { indexes.push(index) }
+    }
+
+    if indexes.size > 1 { repeats.push(Repeat { value, indexes }) }
+  }
+
+  repeats
+}
+
+fn Model.strays(self) -> List<Stray<Int>> {
+  var strays = List<Stray<Int>>()
+  for index, value in @items {
+    if value % @step != 0 {
+      strays.push(Stray { value, index, reason: :off_step })
+    } else if not covers(@bounds, value) {
+      strays.push(Stray { value, index, reason: :out_of_bounds })
+    }
+  }
+
+  strays
+}
+
+fn forward(range: Range) -> Range {
+  if range.0 <= range.1 { range } else { (range.1, range.0) }
+}
+
+fn check_against(model: Model) {
+  var expected = Series(multiples_of(model.step), model.bounds.0, model.bounds.1)
+  for (first, last) in model.excuses { expected.excuse(first, last) }
+  report = expected.audit(model.items)
+
+  stretches = report.stretches.map(stretch => ModelStretch {
+    status: stretch.status,
+    first: stretch.first,
+    last: stretch.last,
+    size: stretch.size(),
+  })
+
+  expect stretches == model.stretches()
+  expect report.repeats == model.repeats()
+  expect report.strays == model.strays()
+  for status in Status.all {
+    expect report.count(status) == model.values().count(value => model.status(value) == status)
+  }
+
+  for size in 1..8 {
+    roomy = model.stretches().filter(stretch => stretch.status == :missing and stretch.size >= size)
+    expect report.first_gap(size)?.first == roomy.first()?.first
+    expect report.tightest_gap(size)?.first == roomy.sorted_by(gap => gap.size).first()?.first
+  }
+}
+
+test "an audit agrees with the model" (
+  step: Step,
+  bounds: Range,
+  excuses: [Range],
+  items: [Number],
+) {
+  check_against(Model {
+    step,
+    bounds: forward(bounds),
+    excuses: excuses.map(forward),
+    items: items.map(item => Int(item)),
+  })
+}
+
+test "every set of items and pair of excuses, over five values, agrees with the model" {
+  var ranges = List<Range>()
+  for first in 0..=6 {
+    for last in first..=6 { ranges.push((first, last)) }
+  }
+
+  for set in 0..32 {
+    items = [5, 4, 3, 2, 1].filter(item => ((set >> (item - 1)) & 1) == 1)
+    for a in ranges {
+      for b in ranges {
+        check_against(Model { step: 1, bounds: (1, 5), excuses: [a, b], items })
+      }
+    }
+  }
+}
+
+test "a series at either end of Int has the same shape as one near 0" (
+  excuses: [Range],
+  items: [Number],
+) {
+  model = Model {
+    step: 1,
+    bounds: (-12, 12),
+    excuses: excuses.map(forward),
+    items: items.map(item => Int(item)),
+  }
+
+  for offset in [Int.min_value() + 12, Int.max_value() - 12] {
+    var expected = Series(integers(), offset - 12, offset + 12)
+    for (first, last) in model.excuses { expected.excuse(offset + first, offset + last) }
+
+    report = expected.audit(items.map(item => offset + item))
+    expect report.stretches.map(stretch => (stretch.status, stretch.last - offset))
+      == model.stretches().map(stretch => (stretch.status, stretch.last))
+  }
+}
