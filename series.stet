@@ -100,6 +100,47 @@ pub fn Series.audit(self, items: [Value]) -> Report<Value> {
   }
 }
 
+// The result of auditing several series at once. Every index is a position in the mixed items.
+pub data Audits<Name: Key + Owned + Copy, Value: Owned + Copy> {
+  // A report for each expected series, in the same order, even if none of its items came.
+  reports: Map<Name, Report<Value>>,
+  // The indexes of the items that name no expected series, in order.
+  unknown: List<Size>,
+}
+
+// Audits mixed items, each of which names the series that it belongs to.
+pub fn audit_each<Name: Key + Owned + Copy, Value: Owned + Copy + Equal>(
+  expected: Map<Name, Series<Value>>,
+  items: [(Name, Value)],
+) -> Audits<Name, Value> {
+  var members = Map<Name, List<Size>>(), unknown = List<Size>()
+  for index, (name, _) in items {
+    if expected.has(name) {
+      members.get_or_insert(name, []).push(index)
+    } else {
+      unknown.push(index)
+    }
+  }
+
+  var reports = Map<Name, Report<Value>>()
+  for name, series in expected {
+    indexes = members.swap_remove(name) else []
+    var report = series.audit(indexes.map(index => items[index].1))
+    report.renumber(indexes)
+    reports[name] = report
+  }
+
+  Audits { reports, unknown }
+}
+
+// Turns positions among one series' items into the positions that those items were taken from.
+fn Report.renumber(edit self, indexes: [Size]) {
+  for edit stray in @strays { stray.index = indexes[stray.index] }
+  for edit repeat in @repeats {
+    for edit index in repeat.indexes { index = indexes[index] }
+  }
+}
+
 // An item that is an expected value.
 type Arrival { place: Int, index: Size }
 
