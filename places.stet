@@ -1,6 +1,8 @@
 // Works out which places of a series are present, excused or missing. A place is a value's number
 // in its series, so nothing here depends on the user's values or stepping functions.
 
+import cost
+
 // Some consecutive places. Both ends are included, so that a span can reach the largest Int.
 pub data Span { first: Int, last: Int } where first <= last
 
@@ -14,19 +16,106 @@ pub type Status = present | excused | missing
 // Consecutive places that have the same status.
 pub data Run { status: Status, span: Span }
 
+// Whether each run starts just after the one before it, and has another status.
+pub spec fn are_joined(runs: [Run]) -> Bool {
+  every i in 1..runs.size {
+    runs[i].span.first == runs[i - 1].span.last + 1 and runs[i].status != runs[i - 1].status
+  }
+}
+
+pub spec fn is_excused(place: Int, excuses: [Span]) -> Bool {
+  any span in excuses { span.first <= place <= span.last }
+}
+
+pub spec fn status_at(place: Int, arrived: [Int], excuses: [Span]) -> Status {
+  if arrived.has(place) {
+    :present
+  } else if is_excused(place, excuses) {
+    :excused
+  } else {
+    :missing
+  }
+}
+
+// Whether every place in the run has the run's status.
+pub spec fn is_right(run: Run, arrived: [Int], excuses: [Span]) -> Bool {
+  every place in run.span.first..=run.span.last { status_at(place, arrived, excuses) == run.status }
+}
+
 // Divides the bounds into runs, in order, each as wide as possible. `arrived` has to be sorted, and
 // so do the excuses, by their first place. Both may repeat, overlap or reach outside the bounds.
 pub fn divide(bounds: Span, arrived: [Int], excuses: [Span]) -> List<Run> {
+  proved require arrived.sorted((a, b) => a < b)
+  proved require excuses.sorted((a, b) => a.first < b.first)
+
+  // The runs cover the bounds exactly once, and each place has the status that it should.
+  claim result.size > 0 and are_joined(result)
+  claim result[0].span.first == bounds.first and result[result.size - 1].span.last == bounds.last
+  claim every run in result { is_right(run, arrived, excuses) }
+  claim result.sum(run => run.span.last - run.span.first + 1) == bounds.last - bounds.first + 1
+
+  // Neither the work nor the answer grows with the width of anything.
+  claim cost.steps() <= 3 * (arrived.size + excuses.size) + 1
+  claim result.size <= 2 * (arrived.size + excuses.size) + 1
+
   var runs = List<Run>(), start = bounds.first, next_arrival = 0, next_excuse = 0
   loop {
-    while next_arrival < arrived.size and arrived[next_arrival] < start { next_arrival += 1 }
-    while next_excuse < excuses.size and excuses[next_excuse].last < start { next_excuse += 1 }
+    invariant bounds.has(start) and are_joined(runs)
+    invariant if runs.size == 0 {
+      start == bounds.first
+    } else {
+      runs[0].span.first == bounds.first and runs[runs.size - 1].span.last == start - 1
+    }
+
+    invariant runs.sum(run => run.span.last - run.span.first + 1) == start - bounds.first
+    invariant runs.size
+      <= arrival_edges(arrived, next_arrival, start) + excuse_edges(excuses, next_excuse, start)
+    invariant cost.steps()
+      <= next_arrival
+        + next_excuse
+        + arrival_edges(arrived, next_arrival, start)
+        + excuse_edges(excuses, next_excuse, start)
+    invariant every run in runs { is_right(run, arrived, excuses) }
+    invariant every i in 0..next_arrival { arrived[i] < start }
+    invariant every i in 0..next_excuse { excuses[i].last < start }
+
+    spec steps = cost.steps() - next_arrival - next_excuse
+    spec arrivals_passed = arrival_edges(arrived, next_arrival, start)
+    spec excuses_passed = excuse_edges(excuses, next_excuse, start)
+    while next_arrival < arrived.size and arrived[next_arrival] < start {
+      invariant every i in 0..next_arrival { arrived[i] < start }
+      invariant cost.steps() <= steps + next_arrival + next_excuse
+      invariant arrivals_passed <= arrival_edges(arrived, next_arrival, start)
+
+      next_arrival += 1
+    }
+
+    while next_excuse < excuses.size and excuses[next_excuse].last < start {
+      invariant every i in 0..next_excuse { excuses[i].last < start }
+      invariant cost.steps() <= steps + next_arrival + next_excuse
+      invariant excuses_passed <= excuse_edges(excuses, next_excuse, start)
+
+      next_excuse += 1
+    }
 
     run = run_from(start, bounds.last, arrived.get(next_arrival), excuses.get(next_excuse))
+    prove is_right(run, arrived, excuses)
     append(edit runs, run)
     if run.span.last == bounds.last { return runs }
     start = run.span.last + 1
   }
+}
+
+// Each arrival and each excuse has two edges, and each pass of `divide` crosses at least one. These
+// count the edges that are known to be behind `start`.
+spec fn arrival_edges(arrived: [Int], next: Int, start: Int) -> Int {
+  place = arrived.get(next) else return 2 * next
+  2 * next + if place < start { 2 } else if place == start { 1 } else { 0 }
+}
+
+spec fn excuse_edges(excuses: [Span], next: Int, start: Int) -> Int {
+  span = excuses.get(next) else return 2 * next
+  2 * next + if span.last < start { 2 } else if span.first <= start { 1 } else { 0 }
 }
 
 // Returns the run from `start` up to where the status could next change, given the first arrival

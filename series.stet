@@ -155,6 +155,8 @@ fn Series.judge(self, value: Value) -> Verdict {
 }
 
 fn Series.stretches(self, arrived: [Int]) -> List<Stretch<Value>> {
+  proved require arrived.sorted((a, b) => a < b)
+
   bounds = @bounds else return []
   excuses = @excuses.sorted_by(span => span.first)
   places.divide(bounds, arrived, excuses).map(run => Stretch {
