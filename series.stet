@@ -39,7 +39,7 @@ RangeError is Shown {
 
 // The values that are expected.
 pub type Series<Value: Owned + Copy + Equal> {
-  stepping: Stepping<Value>,
+  pub readonly stepping: Stepping<Value>,
   // The places of the expected values, or none if both bounds fall between the same two steps.
   pub readonly bounds: Span?,
   // The places of each excuse, in the order that they were given.
@@ -84,8 +84,49 @@ pub fn Series.excuse(edit self, first: Value, last: Value) fails RangeError {
 
 // Compares the items, which may be in any order, with what's expected.
 pub fn Series.audit(self, items: [Value]) -> Report<Value> {
+  // Every expected value is counted exactly once, with the status that it should have.
+  claim @is_covered_by(result.stretches)
+  claim every stretch in result.stretches {
+    every place in stretch.places.first..=stretch.places.last {
+      stretch.status == @status_at(place, items)
+    }
+  }
+
+  claim every stretch in result.stretches { @names_its_ends(stretch) }
+  claim result.stretches.size <= 2 * (items.size + @excuses.size) + 1
+
+  (arrivals, strays) = @sort_out(items)
+  arrived = arrivals.map(arrival => arrival.place)
+  prove every place: Int {
+    arrived.has(place) == any value in items { @is_value_at(place, value) }
+  }
+
+  Report { stretches: @stretches(arrived), repeats: find_repeats(items, arrivals), strays }
+}
+
+// Separates the items that are expected values, which it sorts by place, from the strays.
+fn Series.sort_out(self, items: [Value]) -> (List<Arrival>, List<Stray<Value>>) {
+  claim result.0.size + result.1.size == items.size
+  claim result.0.sorted((a, b) => a.place < b.place)
+  claim every arrival in result.0 {
+    arrival.index < items.size and @is_value_at(arrival.place, items[arrival.index])
+  }
+
+  claim every index, value in items {
+    if @expected_place(value) is some(place) { result.0.has(Arrival { place, index }) }
+  }
+
   var arrivals = List<Arrival>(), strays = List<Stray<Value>>()
   for index, value in items {
+    invariant arrivals.size + strays.size == index
+    invariant every arrival in arrivals {
+      arrival.index < index and @is_value_at(arrival.place, items[arrival.index])
+    }
+
+    invariant every i in 0..index {
+      if @expected_place(items[i]) is some(place) { arrivals.has(Arrival { place, index: i }) }
+    }
+
     match @judge(value) {
       :expected(place) => arrivals.push(Arrival { place, index })
       :stray(reason) => strays.push(Stray { value, index, reason })
@@ -93,11 +134,7 @@ pub fn Series.audit(self, items: [Value]) -> Report<Value> {
   }
 
   arrivals.sort_by_int(arrival => arrival.place)
-  Report {
-    stretches: @stretches(arrivals.map(arrival => arrival.place)),
-    repeats: find_repeats(items, arrivals),
-    strays,
-  }
+  (arrivals, strays)
 }
 
 // The result of auditing several series at once. Every index is a position in the mixed items.
@@ -156,9 +193,21 @@ fn Series.judge(self, value: Value) -> Verdict {
 
 fn Series.stretches(self, arrived: [Int]) -> List<Stretch<Value>> {
   proved require arrived.sorted((a, b) => a < b)
+  claim @is_covered_by(result)
+  claim every stretch in result { @names_its_ends(stretch) }
+  claim result.size <= 2 * (arrived.size + @excuses.size) + 1
+  claim every stretch in result {
+    every place in stretch.places.first..=stretch.places.last {
+      stretch.status == places.status_at(place, arrived, @excuses)
+    }
+  }
 
   bounds = @bounds else return []
   excuses = @excuses.sorted_by(span => span.first)
+  prove every place: Int {
+    places.is_excused(place, excuses) == places.is_excused(place, @excuses)
+  }
+
   places.divide(bounds, arrived, excuses).map(run => Stretch {
     status: run.status,
     first: @stepping.value_at(run.span.first),
@@ -240,3 +289,43 @@ pub fn Report.tightest_gap(self, size: i128) -> Stretch<Value>? {
 }
 
 fn Stretch.has_room_for(self, size: i128) -> Bool { @status == :missing and @size() >= size }
+
+// The claims above are written in terms of these definitions, which are never compiled.
+
+// The value's place, if it's on the step and within the bounds.
+pub spec fn Series.expected_place(self, value: Value) -> Int? {
+  bounds = try @bounds
+  :at(place) = @stepping.place_of(value) else return none
+  if bounds.first <= place <= bounds.last and @stepping.value_at(place) == value {
+    place
+  } else {
+    none
+  }
+}
+
+pub spec fn Series.is_value_at(self, place: Int, value: Value) -> Bool {
+  @expected_place(value) == place
+}
+
+pub spec fn Series.status_at(self, place: Int, items: [Value]) -> Status {
+  if any value in items { @is_value_at(place, value) } { return :present }
+  if places.is_excused(place, @excuses) { :excused } else { :missing }
+}
+
+pub spec fn Series.names_its_ends(self, stretch: Stretch<Value>) -> Bool {
+  stretch.first == @stepping.value_at(stretch.places.first)
+    and stretch.last == @stepping.value_at(stretch.places.last)
+}
+
+// Whether the stretches run from one bound to the other, with no hole and no overlap, and each is
+// as wide as possible.
+pub spec fn Series.is_covered_by(self, stretches: [Stretch<Value>]) -> Bool {
+  bounds = @bounds else return stretches.size == 0
+  stretches.size > 0
+    and stretches[0].places.first == bounds.first
+    and stretches[stretches.size - 1].places.last == bounds.last
+    and every i in 1..stretches.size {
+      stretches[i].places.first == stretches[i - 1].places.last + 1
+        and stretches[i].status != stretches[i - 1].status
+    }
+}
