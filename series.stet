@@ -72,6 +72,12 @@ pub data Report<Value: Owned + Copy> {
 // Expects every value from `first` to `last`, both included. Either may fall between two steps.
 pub fn Series.new(take stepping: Stepping<Value>, first: Value, last: Value) -> Series<Value>
     fails RangeError {
+  claim succeeds == (old stepping).is_range(first, last)
+  claim if succeeds { (old stepping).is_span_between(first, last, result.bounds) }
+  claim if succeeds {
+    identical(result.stepping, old stepping) and result.excuses.size == 0
+  }
+
   bounds = stepping.span_between(first, last)
   Series { stepping, bounds }
 }
@@ -79,6 +85,15 @@ pub fn Series.new(take stepping: Stepping<Value>, first: Value, last: Value) -> 
 // Lets the values from `first` to `last` be absent. Either may fall between two steps. Excuses may
 // overlap, and may reach outside the bounds.
 pub fn Series.excuse(edit self, first: Value, last: Value) fails RangeError {
+  claim succeeds == @stepping.is_range(first, last)
+  claim every place: Int {
+    places.is_excused(place, @excuses)
+      == (places.is_excused(place, old @excuses)
+        or (succeeds and @stepping.is_between(first, last, place)))
+  }
+
+  claim @bounds == old @bounds and identical(@stepping, old @stepping)
+
   if @stepping.span_between(first, last) is some(span) { @excuses.push(span) }
 }
 
@@ -226,6 +241,9 @@ fn find_repeats<Value: Owned + Copy>(items: [Value], arrivals: [Arrival]) -> Lis
 
 // Returns the places of the series' values from `first` to `last`, or none if there aren't any.
 fn Stepping.span_between(self, first: Value, last: Value) -> Span? fails RangeError {
+  claim succeeds == @is_range(first, last)
+  claim if succeeds { @is_span_between(first, last, result) }
+
   low = @half_steps(first) else fail :first_has_no_place
   high = @half_steps(last) else fail :last_has_no_place
   if low > high { fail :backward }
@@ -291,6 +309,38 @@ pub fn Report.tightest_gap(self, size: i128) -> Stretch<Value>? {
 fn Stretch.has_room_for(self, size: i128) -> Bool { @status == :missing and @size() >= size }
 
 // The claims above are written in terms of these definitions, which are never compiled.
+
+// Whether both values have a place, and `first` isn't after `last`.
+pub spec fn Stepping.is_range(self, first: Value, last: Value) -> Bool {
+  @has_place(first) and @has_place(last) and match (@place_of(first), @place_of(last)) {
+    (:after(low), :at(high)) => low < high
+    (:at(low) | :after(low), :at(high) | :after(high)) => low <= high
+    else => false
+  }
+}
+
+pub spec fn Stepping.has_place(self, value: Value) -> Bool {
+  match @place_of(value) {
+    :at(place) => @value_at(place) == value
+    :after(_) => true
+    :nowhere => false
+  }
+}
+
+// Whether the value at this place is neither before `first` nor after `last`.
+pub spec fn Stepping.is_between(self, first: Value, last: Value, place: Int) -> Bool {
+  match (@place_of(first), @place_of(last)) {
+    (:at(low), :at(high) | :after(high)) => low <= place <= high
+    (:after(low), :at(high) | :after(high)) => low < place <= high
+    else => false
+  }
+}
+
+pub spec fn Stepping.is_span_between(self, first: Value, last: Value, between: Span?) -> Bool {
+  every place: Int {
+    (between is some(span) and span.has(place)) == @is_between(first, last, place)
+  }
+}
 
 // The value's place, if it's on the step and within the bounds.
 pub spec fn Series.expected_place(self, value: Value) -> Int? {
