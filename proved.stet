@@ -12,6 +12,14 @@ pub proof fn each_place_is_in_one_stretch(expected: Series<Int>, items: [Int], p
   if expected.audit(items) returns report { joined_stretches_hold_once(report.stretches, place) }
 }
 
+// The three counts add up to the number of expected values.
+pub proof fn counts_add_up(expected: Series<Int>, items: [Int]) {
+  claim if expected.audit(items) returns report {
+    report.count(:present) + report.count(:excused) + report.count(:missing)
+      == if expected.bounds is some(bounds) { bounds.last - bounds.first + 1 } else { 0 }
+  }
+}
+
 // Nobody is sent looking for a value that they already have.
 pub proof fn no_gap_holds_an_item(expected: Series<Int>, items: [Int], place: Int) {
   require items.has(expected.stepping.value_at(place))

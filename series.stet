@@ -107,6 +107,7 @@ pub fn Series.audit(self, items: [Value]) -> Report<Value> {
     }
   }
 
+  claim result.stretches.sum(stretch => width(stretch)) == @expected_count()
   claim every stretch in result.stretches { @names_its_ends(stretch) }
   claim result.stretches.size <= 2 * (items.size + @excuses.size) + 1
 
@@ -209,6 +210,7 @@ fn Series.judge(self, value: Value) -> Verdict {
 fn Series.stretches(self, arrived: [Int]) -> List<Stretch<Value>> {
   proved require arrived.sorted((a, b) => a < b)
   claim @is_covered_by(result)
+  claim result.sum(stretch => width(stretch)) == @expected_count()
   claim every stretch in result { @names_its_ends(stretch) }
   claim result.size <= 2 * (arrived.size + @excuses.size) + 1
   claim every stretch in result {
@@ -288,6 +290,8 @@ pub fn Report.is_clean(self) -> Bool {
 
 // The number of expected values that have this status.
 pub fn Report.count(self, status: Status) -> i128 {
+  claim result == @stretches.sum(stretch => size_if(status, stretch))
+
   var total: i128 = 0
   for stretch in @stretches {
     if stretch.status == status { total += stretch.size() }
@@ -298,11 +302,31 @@ pub fn Report.count(self, status: Status) -> i128 {
 
 // Returns the earliest gap that has at least `size` values.
 pub fn Report.first_gap(self, size: i128) -> Stretch<Value>? {
+  claim (result is none) == every stretch in @stretches { not is_gap_of(size, stretch) }
+  claim if result is some(gap) {
+    any i in 0..@stretches.size {
+      identical(gap, @stretches[i])
+        and is_gap_of(size, gap)
+        and every j in 0..i { not is_gap_of(size, @stretches[j]) }
+    }
+  }
+
   @stretches.first_where(stretch => stretch.has_room_for(size))
 }
 
 // Returns the smallest gap that has at least `size` values, or the earliest of those that tie.
 pub fn Report.tightest_gap(self, size: i128) -> Stretch<Value>? {
+  claim (result is none) == every stretch in @stretches { not is_gap_of(size, stretch) }
+  claim if result is some(gap) {
+    is_gap_of(size, gap) and any stretch in @stretches { identical(gap, stretch) }
+  }
+
+  claim if result is some(gap) {
+    every other in @stretches {
+      if is_gap_of(size, other) { width(gap) <= width(other) }
+    }
+  }
+
   @stretches.filter(stretch => stretch.has_room_for(size)).min_by(stretch => stretch.size())
 }
 
@@ -378,4 +402,20 @@ pub spec fn Series.is_covered_by(self, stretches: [Stretch<Value>]) -> Bool {
       stretches[i].places.first == stretches[i - 1].places.last + 1
         and stretches[i].status != stretches[i - 1].status
     }
+}
+
+pub spec fn Series.expected_count(self) -> Int {
+  if @bounds is some(bounds) { bounds.last - bounds.first + 1 } else { 0 }
+}
+
+pub spec fn width<Value>(stretch: Stretch<Value>) -> Int {
+  stretch.places.last - stretch.places.first + 1
+}
+
+pub spec fn size_if<Value>(status: Status, stretch: Stretch<Value>) -> Int {
+  if stretch.status == status { width(stretch) } else { 0 }
+}
+
+pub spec fn is_gap_of<Value>(size: Int, stretch: Stretch<Value>) -> Bool {
+  stretch.status == :missing and width(stretch) >= size
 }
