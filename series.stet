@@ -111,6 +111,8 @@ pub fn Series.audit(self, items: [Value]) -> Report<Value> {
   claim every stretch in result.stretches { @names_its_ends(stretch) }
   claim result.stretches.size <= 2 * (items.size + @excuses.size) + 1
 
+  claim @are_strays_of(items, result.strays)
+
   (arrivals, strays) = @sort_out(items)
   arrived = arrivals.map(arrival => arrival.place)
   prove every place: Int {
@@ -123,6 +125,7 @@ pub fn Series.audit(self, items: [Value]) -> Report<Value> {
 // Separates the items that are expected values, which it sorts by place, from the strays.
 fn Series.sort_out(self, items: [Value]) -> (List<Arrival>, List<Stray<Value>>) {
   claim result.0.size + result.1.size == items.size
+  claim @are_strays_of(items, result.1)
   claim result.0.sorted((a, b) => a.place < b.place)
   claim every arrival in result.0 {
     arrival.index < items.size and @is_value_at(arrival.place, items[arrival.index])
@@ -135,6 +138,7 @@ fn Series.sort_out(self, items: [Value]) -> (List<Arrival>, List<Stray<Value>>) 
   var arrivals = List<Arrival>(), strays = List<Stray<Value>>()
   for index, value in items {
     invariant arrivals.size + strays.size == index
+    invariant @are_strays_of(items[..index], strays)
     invariant every arrival in arrivals {
       arrival.index < index and @is_value_at(arrival.place, items[arrival.index])
     }
@@ -384,6 +388,21 @@ pub spec fn Series.is_value_at(self, place: Int, value: Value) -> Bool {
 pub spec fn Series.status_at(self, place: Int, items: [Value]) -> Status {
   if any value in items { @is_value_at(place, value) } { return :present }
   if places.is_excused(place, @excuses) { :excused } else { :missing }
+}
+
+// Whether the strays are exactly the items that aren't expected values, each once and in order.
+pub spec fn Series.are_strays_of(self, items: [Value], strays: [Stray<Value>]) -> Bool {
+  (every stray in strays {
+    stray.index < items.size
+      and identical(stray.value, items[stray.index])
+      and @expected_place(stray.value) is none
+  })
+    and (every i in 1..strays.size { strays[i - 1].index < strays[i].index })
+    and every index, value in items {
+      if @expected_place(value) is none {
+        any stray in strays { stray.index == index }
+      }
+    }
 }
 
 pub spec fn Series.names_its_ends(self, stretch: Stretch<Value>) -> Bool {
