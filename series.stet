@@ -112,6 +112,14 @@ pub fn Series.audit(self, items: [Value]) -> Report<Value> {
   claim result.stretches.size <= 2 * (items.size + @excuses.size) + 1
 
   claim @are_strays_of(items, result.strays)
+  claim every repeat in result.repeats { @is_repeat_in(items, repeat) }
+  claim every j in 0..items.size {
+    every i in 0..j {
+      if @expected_place(items[i]) is some(place) and @is_value_at(place, items[j]) {
+        are_reported(result.repeats, i, j)
+      }
+    }
+  }
 
   (arrivals, strays) = @sort_out(items)
   arrived = arrivals.map(arrival => arrival.place)
@@ -126,7 +134,7 @@ pub fn Series.audit(self, items: [Value]) -> Report<Value> {
 fn Series.sort_out(self, items: [Value]) -> (List<Arrival>, List<Stray<Value>>) {
   claim result.0.size + result.1.size == items.size
   claim @are_strays_of(items, result.1)
-  claim result.0.sorted((a, b) => a.place < b.place)
+  claim are_in_order(result.0)
   claim every arrival in result.0 {
     arrival.index < items.size and @is_value_at(arrival.place, items[arrival.index])
   }
@@ -139,6 +147,10 @@ fn Series.sort_out(self, items: [Value]) -> (List<Arrival>, List<Stray<Value>>) 
   for index, value in items {
     invariant arrivals.size + strays.size == index
     invariant @are_strays_of(items[..index], strays)
+    invariant every j in 0..arrivals.size {
+      every i in 0..j { arrivals[i].index < arrivals[j].index }
+    }
+
     invariant every arrival in arrivals {
       arrival.index < index and @is_value_at(arrival.place, items[arrival.index])
     }
@@ -237,12 +249,106 @@ fn Series.stretches(self, arrived: [Int]) -> List<Stretch<Value>> {
   })
 }
 
-// The arrivals have to be sorted by place.
-fn find_repeats<Value: Owned + Copy>(items: [Value], arrivals: [Arrival]) -> List<Repeat<Value>> {
-  arrivals.chunks_by(arrival => arrival.place).filter(same => same.size > 1).map(same => Repeat {
-    value: items[same[0].index],
-    indexes: same.map(arrival => arrival.index),
-  })
+fn find_repeats<Value: Owned + Copy + Equal>(
+  items: [Value],
+  arrivals: [Arrival],
+) -> List<Repeat<Value>> {
+  proved require are_in_order(arrivals)
+  proved require every arrival in arrivals { arrival.index < items.size }
+  claim every repeat in result { is_repeat_among(items, arrivals, repeat) }
+  claim every j in 0..arrivals.size {
+    every i in 0..j {
+      if arrivals[i].place == arrivals[j].place {
+        are_reported(result, arrivals[i].index, arrivals[j].index)
+      }
+    }
+  }
+
+  var repeats = List<Repeat<Value>>(), start = 0
+  while start < arrivals.size {
+    invariant 0 <= start <= arrivals.size
+    invariant start == 0
+      or start == arrivals.size
+      or arrivals[start - 1].place < arrivals[start].place
+    invariant every repeat in repeats { is_repeat_among(items, arrivals, repeat) }
+    invariant every j in 0..start {
+      every i in 0..j {
+        if arrivals[i].place == arrivals[j].place {
+          are_reported(repeats, arrivals[i].index, arrivals[j].index)
+        }
+      }
+    }
+
+    var end = start + 1
+    while end < arrivals.size and arrivals[end].place == arrivals[start].place {
+      invariant start < end <= arrivals.size
+        and every i in start..end { arrivals[i].place == arrivals[start].place }
+
+      end += 1
+    }
+
+    if end - start > 1 {
+      indexes = arrivals[start..end].map(arrival => arrival.index)
+      repeat = Repeat { value: items[indexes[0]], indexes }
+      prove every i in start..end { repeat.indexes[i - start] == arrivals[i].index }
+      prove is_repeat_at(items, arrivals, repeat, start)
+      spec before = repeats
+      repeats.push(repeat)
+      prove every a: Int {
+        every b: Int {
+          if are_reported(before, a, b) { are_reported(repeats, a, b) }
+        }
+      }
+
+      prove every j in start..end {
+        every i in start..j { are_reported(repeats, arrivals[i].index, arrivals[j].index) }
+      }
+    }
+
+    start = end
+  }
+
+  repeats
+}
+
+// By place, and then by index.
+spec fn are_in_order(arrivals: [Arrival]) -> Bool {
+  every j in 0..arrivals.size {
+    every i in 0..j {
+      arrivals[i].place < arrivals[j].place
+        or (arrivals[i].place == arrivals[j].place and arrivals[i].index < arrivals[j].index)
+    }
+  }
+}
+
+spec fn is_repeat_among<Value: Equal>(
+  items: [Value],
+  arrivals: [Arrival],
+  repeat: Repeat<Value>,
+) -> Bool {
+  any start in 0..arrivals.size { is_repeat_at(items, arrivals, repeat, start) }
+}
+
+spec fn is_repeat_at<Value: Equal>(
+  items: [Value],
+  arrivals: [Arrival],
+  repeat: Repeat<Value>,
+  start: Int,
+) -> Bool {
+  repeat.indexes.size > 1
+    and 0 <= start
+    and start + repeat.indexes.size <= arrivals.size
+    and repeat.indexes[0] < items.size
+    and identical(repeat.value, items[repeat.indexes[0]])
+    and every k, index in repeat.indexes {
+      index == arrivals[start + k].index and arrivals[start + k].place == arrivals[start].place
+    }
+}
+
+pub spec fn are_reported<Value>(repeats: [Repeat<Value>], a: Int, b: Int) -> Bool {
+  any repeat in repeats {
+    (any index in repeat.indexes { index == a }) and any index in repeat.indexes { index == b }
+  }
 }
 
 // Returns the places of the series' values from `first` to `last`, or none if there aren't any.
@@ -403,6 +509,14 @@ pub spec fn Series.are_strays_of(self, items: [Value], strays: [Stray<Value>]) -
         any stray in strays { stray.index == index }
       }
     }
+}
+
+// Whether the repeat names two or more different items, which are all the same expected value.
+pub spec fn Series.is_repeat_in(self, items: [Value], repeat: Repeat<Value>) -> Bool {
+  place = @expected_place(repeat.value) else return false
+  repeat.indexes.size > 1
+    and (every i in 1..repeat.indexes.size { repeat.indexes[i - 1] < repeat.indexes[i] })
+    and every index in repeat.indexes { index < items.size and @is_value_at(place, items[index]) }
 }
 
 pub spec fn Series.names_its_ends(self, stretch: Stretch<Value>) -> Bool {
