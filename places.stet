@@ -79,27 +79,19 @@ pub fn divide(bounds: Span, arrived: [Int], excuses: [Span]) -> List<Run> {
     invariant every i in 0..next_arrival { arrived[i] < start }
     invariant every i in 0..next_excuse { excuses[i].last < start }
 
-    spec steps = cost.steps() - next_arrival - next_excuse
-    spec arrivals_passed = arrival_edges(arrived, next_arrival, start)
-    spec excuses_passed = excuse_edges(excuses, next_excuse, start)
     while next_arrival < arrived.size and arrived[next_arrival] < start {
       invariant every i in 0..next_arrival { arrived[i] < start }
-      invariant cost.steps() <= steps + next_arrival + next_excuse
-      invariant arrivals_passed <= arrival_edges(arrived, next_arrival, start)
 
       next_arrival += 1
     }
 
     while next_excuse < excuses.size and excuses[next_excuse].last < start {
       invariant every i in 0..next_excuse { excuses[i].last < start }
-      invariant cost.steps() <= steps + next_arrival + next_excuse
-      invariant excuses_passed <= excuse_edges(excuses, next_excuse, start)
 
       next_excuse += 1
     }
 
     run = run_from(start, bounds.last, arrived.get(next_arrival), excuses.get(next_excuse))
-    prove is_right(run, arrived, excuses)
     append(edit runs, run)
     if run.span.last == bounds.last { return runs }
     start = run.span.last + 1

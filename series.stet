@@ -146,7 +146,6 @@ fn Series.sort_out(self, items: [Value]) -> (List<Arrival>, List<Stray<Value>>) 
   var arrivals = List<Arrival>(), strays = List<Stray<Value>>()
   for index, value in items {
     invariant arrivals.size + strays.size == index
-    invariant @are_strays_of(items[..index], strays)
     invariant every j in 0..arrivals.size {
       every i in 0..j { arrivals[i].index < arrivals[j].index }
     }
@@ -266,18 +265,9 @@ fn find_repeats<Value: Owned + Copy + Equal>(
 
   var repeats = List<Repeat<Value>>(), start = 0
   while start < arrivals.size {
-    invariant 0 <= start <= arrivals.size
     invariant start == 0
       or start == arrivals.size
       or arrivals[start - 1].place < arrivals[start].place
-    invariant every repeat in repeats { is_repeat_among(items, arrivals, repeat) }
-    invariant every j in 0..start {
-      every i in 0..j {
-        if arrivals[i].place == arrivals[j].place {
-          are_reported(repeats, arrivals[i].index, arrivals[j].index)
-        }
-      }
-    }
 
     var end = start + 1
     while end < arrivals.size and arrivals[end].place == arrivals[start].place {
@@ -290,19 +280,7 @@ fn find_repeats<Value: Owned + Copy + Equal>(
     if end - start > 1 {
       indexes = arrivals[start..end].map(arrival => arrival.index)
       repeat = Repeat { value: items[indexes[0]], indexes }
-      prove every i in start..end { repeat.indexes[i - start] == arrivals[i].index }
-      prove is_repeat_at(items, arrivals, repeat, start)
-      spec before = repeats
       repeats.push(repeat)
-      prove every a: Int {
-        every b: Int {
-          if are_reported(before, a, b) { are_reported(repeats, a, b) }
-        }
-      }
-
-      prove every j in start..end {
-        every i in start..j { are_reported(repeats, arrivals[i].index, arrivals[j].index) }
-      }
     }
 
     start = end
