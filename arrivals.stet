@@ -1,0 +1,157 @@
+// The steps of an audit: sorting the items out, and finding their stretches and repeats.
+
+part of series
+
+// An item that is an expected value.
+type Arrival { place: Int, index: Size }
+
+type Verdict = expected(Int) | stray(StrayReason)
+
+fn Series.judge(self, value: Value) -> Verdict {
+  :at(place) = @stepping.place_of(value) else return :stray(:off_step)
+
+  // The bounds are tested first, so that a wild item can't make `value_at` overflow.
+  if not (@bounds is some(bounds) and bounds.has(place)) { return :stray(:out_of_bounds) }
+  if @stepping.value_at(place) == value { :expected(place) } else { :stray(:off_step) }
+}
+
+// Separates the items that are expected values, which it sorts by place, from the strays.
+fn Series.sort_out(self, items: [Value]) -> (List<Arrival>, List<Stray<Value>>) {
+  claim result.0.size + result.1.size == items.size
+  claim @are_strays_of(items, result.1)
+  claim are_in_order(result.0)
+  claim every arrival in result.0 {
+    arrival.index < items.size and @is_value_at(arrival.place, items[arrival.index])
+  }
+
+  claim every index, value in items {
+    if @expected_place(value) is some(place) { result.0.has(Arrival { place, index }) }
+  }
+
+  var arrivals = List<Arrival>(), strays = List<Stray<Value>>()
+  for index, value in items {
+    invariant arrivals.size + strays.size == index
+    invariant every j in 0..arrivals.size {
+      every i in 0..j { arrivals[i].index < arrivals[j].index }
+    }
+
+    invariant every arrival in arrivals {
+      arrival.index < index and @is_value_at(arrival.place, items[arrival.index])
+    }
+
+    invariant every i in 0..index {
+      if @expected_place(items[i]) is some(place) { arrivals.has(Arrival { place, index: i }) }
+    }
+
+    match @judge(value) {
+      :expected(place) => arrivals.push(Arrival { place, index })
+      :stray(reason) => strays.push(Stray { value, index, reason })
+    }
+  }
+
+  arrivals.sort_by_int(arrival => arrival.place)
+  (arrivals, strays)
+}
+
+fn Series.stretches(self, arrived: [Int]) -> List<Stretch<Value>> {
+  proved require arrived.sorted((a, b) => a < b)
+  claim @is_covered_by(result)
+  claim result.sum(stretch => width(stretch)) == @expected_count()
+  claim every stretch in result { @names_its_ends(stretch) }
+  claim result.size <= 2 * (arrived.size + @excuses.size) + 1
+  claim every stretch in result {
+    every place in stretch.places.first..=stretch.places.last {
+      stretch.status == places.status_at(place, arrived, @excuses)
+    }
+  }
+
+  bounds = @bounds else return []
+  excuses = @excuses.sorted_by(span => span.first)
+  prove every place: Int {
+    places.is_excused(place, excuses) == places.is_excused(place, @excuses)
+  }
+
+  places.divide(bounds, arrived, excuses).map(run => Stretch {
+    status: run.status,
+    first: @stepping.value_at(run.span.first),
+    last: @stepping.value_at(run.span.last),
+    places: run.span,
+  })
+}
+
+fn find_repeats<Value: Owned + Copy + Equal>(
+  items: [Value],
+  arrivals: [Arrival],
+) -> List<Repeat<Value>> {
+  proved require are_in_order(arrivals)
+  proved require every arrival in arrivals { arrival.index < items.size }
+  claim every repeat in result { is_repeat_among(items, arrivals, repeat) }
+  claim every j in 0..arrivals.size {
+    every i in 0..j {
+      if arrivals[i].place == arrivals[j].place {
+        are_reported(result, arrivals[i].index, arrivals[j].index)
+      }
+    }
+  }
+
+  var repeats = List<Repeat<Value>>(), start = 0
+  while start < arrivals.size {
+    invariant start == 0
+      or start == arrivals.size
+      or arrivals[start - 1].place < arrivals[start].place
+
+    var end = start + 1
+    while end < arrivals.size and arrivals[end].place == arrivals[start].place {
+      invariant start < end <= arrivals.size
+        and every i in start..end { arrivals[i].place == arrivals[start].place }
+
+      end += 1
+    }
+
+    if end - start > 1 {
+      indexes = arrivals[start..end].map(arrival => arrival.index)
+      repeats.push(Repeat { value: items[indexes[0]], indexes })
+    }
+
+    start = end
+  }
+
+  repeats
+}
+
+// The claims above are written in terms of these definitions, which are never compiled.
+
+// By place, and then by index.
+spec fn are_in_order(arrivals: [Arrival]) -> Bool {
+  every j in 0..arrivals.size {
+    every i in 0..j {
+      arrivals[i].place < arrivals[j].place
+        or (arrivals[i].place == arrivals[j].place and arrivals[i].index < arrivals[j].index)
+    }
+  }
+}
+
+spec fn is_repeat_among<Value: Equal>(
+  items: [Value],
+  arrivals: [Arrival],
+  repeat: Repeat<Value>,
+) -> Bool {
+  any start in 0..arrivals.size { is_repeat_at(items, arrivals, repeat, start) }
+}
+
+// Whether the repeat lists two or more arrivals from `start` on, which all have the same place.
+spec fn is_repeat_at<Value: Equal>(
+  items: [Value],
+  arrivals: [Arrival],
+  repeat: Repeat<Value>,
+  start: Int,
+) -> Bool {
+  repeat.indexes.size > 1
+    and 0 <= start
+    and start + repeat.indexes.size <= arrivals.size
+    and repeat.indexes[0] < items.size
+    and identical(repeat.value, items[repeat.indexes[0]])
+    and every k, index in repeat.indexes {
+      index == arrivals[start + k].index and arrivals[start + k].place == arrivals[start].place
+    }
+}
