@@ -111,6 +111,10 @@ spec fn excuse_edges(excuses: [Span], next: Int, start: Int) -> Int {
 // Returns the run from `start` up to where the status could next change, given the first arrival
 // and the first excuse that aren't wholly before `start`.
 fn run_from(start: Int, limit: Int, arrival: Int?, excuse: Span?) -> Run {
+  proved require start <= limit
+  proved require if arrival is some(place) { start <= place }
+  proved require if excuse is some(span) { start <= span.last }
+
   if arrival == start {
     return Run { status: :present, span: Span { first: start, last: start } }
   }
@@ -131,6 +135,8 @@ fn run_from(start: Int, limit: Int, arrival: Int?, excuse: Span?) -> Run {
 
 // Adds a run that starts just after the last one, and joins the two if they have the same status.
 fn append(edit runs: List<Run>, run: Run) {
+  proved require if runs.last() is some(previous) { previous.span.last < run.span.first }
+
   if edit runs.last() is some(previous) and previous.status == run.status {
     previous.span.last = run.span.last
   } else {

@@ -5,6 +5,9 @@ pub module
 
 part arrivals, definitions, report, stepping
 
+// No item, bound or excuse may crash an audit, even at the ends of Int.
+must only panic explicitly
+
 import ./places
 
 pub type Span = places.Span
@@ -96,6 +99,8 @@ pub fn audit_each<Name: Key + Owned + Copy, Value: Owned + Copy + Equal>(
 ) -> Audits<Name, Value> {
   var members = Map<Name, List<Size>>(), unknown = List<Size>()
   for index, (name, _) in items {
+    invariant every _, indexes in members { indexes.all(member => member < items.size) }
+
     if expected.has(name) {
       members.get_or_insert(name, []).push(index)
     } else {
@@ -105,6 +110,8 @@ pub fn audit_each<Name: Key + Owned + Copy, Value: Owned + Copy + Equal>(
 
   var reports = Map<Name, Report<Value>>()
   for name, series in expected {
+    invariant every _, indexes in members { indexes.all(member => member < items.size) }
+
     indexes = members.swap_remove(name) else []
     var report = series.audit(indexes.map(index => items[index].1))
     report.renumber(indexes)
@@ -116,8 +123,11 @@ pub fn audit_each<Name: Key + Owned + Copy, Value: Owned + Copy + Equal>(
 
 // Turns positions among one series' items into the positions that those items were taken from.
 fn Report.renumber(edit self, indexes: [Size]) {
-  for edit stray in @strays { stray.index = indexes[stray.index] }
-  for edit repeat in @repeats {
-    for edit index in repeat.indexes { index = indexes[index] }
+  proved require every stray in @strays { stray.index < indexes.size }
+  proved require every repeat in @repeats {
+    every index in repeat.indexes { index < indexes.size }
   }
+
+  for edit stray in @strays { stray.index = indexes[stray.index] }
+  for edit repeat in @repeats { repeat.indexes = repeat.indexes.map(index => indexes[index]) }
 }
