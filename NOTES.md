@@ -17,3 +17,14 @@
    a value that came more than once is reported with all of its items.
 5. If a gap of the size that I want exists, I get one, and none is earlier (or tighter).
 6. The work depends on how many items and excuses I give, however wide the gaps are.
+
+## Other rules
+- A stray that comes twice is two strays, and not a repeat.
+- An item whose `place_of` is `:after` or `:nowhere` is off the step, wherever it is. One that's
+  `:at` a place outside the bounds is out of bounds, however it's spelled.
+- A range whose ends fall between the same two steps is accepted, and holds no values. That's the
+  only way to expect nothing, since bounds such as 1 to 0 are refused as backward.
+- A bound or an end of an excuse that's `:at` a place, but isn't the value there, has no place.
+- Every gap is wide enough for a wanted size of 0 or less.
+- `audit_each` reports on every expected series, in the order given, even if it has no items. Its
+  indexes are positions in the mixed items.
