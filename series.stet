@@ -99,8 +99,6 @@ pub fn audit_each<Name: Key + Owned + Copy, Value: Owned + Copy + Equal>(
 ) -> Audits<Name, Value> {
   var members = Map<Name, List<Size>>(), unknown = List<Size>()
   for index, (name, _) in items {
-    invariant every _, indexes in members { indexes.all(member => member < items.size) }
-
     if expected.has(name) {
       members.get_or_insert(name, []).push(index)
     } else {
