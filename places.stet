@@ -4,7 +4,12 @@
 // Some consecutive places. Both ends are included, so that a span can reach the largest Int.
 pub data Span { first: Int, last: Int } where first <= last
 
-pub fn Span.has(self, place: Int) -> Bool { @first <= place <= @last }
+pub fn Span.has(self, place: Int) -> Bool {
+  // Other claims call this, and would share a slip in it.
+  claim result == not (place < @first or place > @last)
+
+  @first <= place <= @last
+}
 
 // The widest span has 2^64 places, which an Int can't count.
 pub fn Span.size(self) -> i128 { i128(@last) - @first + 1 }

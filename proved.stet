@@ -1,6 +1,6 @@
 // Laws about the harm that an audit must never do, worded without the audit's own definitions. The
 // package's users can't import this file.
-import ./series { Series, Stretch }
+import ./series { Report, Series, Status, Stretch }
 
 // No value is counted twice or left out, and nothing outside the bounds is counted.
 pub proof fn each_place_is_in_one_stretch(expected: Series<Int>, items: [Int], place: Int) {
@@ -32,7 +32,7 @@ pub proof fn no_gap_holds_an_item(expected: Series<Int>, items: [Int], place: In
     expected.is_value_at(place, expected.stepping.value_at(place))
   }
 
-  gaps_hold_only_missing_values(expected, items, place)
+  each_list_holds_its_status(expected, items, place)
 }
 
 // Nor for one that they excused.
@@ -42,7 +42,7 @@ pub proof fn no_gap_holds_an_excused_value(expected: Series<Int>, items: [Int], 
     every gap in report.gaps() { not gap.places.has(place) }
   }
 
-  gaps_hold_only_missing_values(expected, items, place)
+  each_list_holds_its_status(expected, items, place)
 }
 
 // A lost value can't go unnoticed, whatever else arrived, and whatever `place_of` makes of it.
@@ -54,13 +54,79 @@ pub proof fn a_lost_value_is_in_a_gap(expected: Series<Int>, items: [Int], place
     not report.is_clean() and any gap in report.gaps() { gap.places.has(place) }
   }
 
+  prove expected.status_at(place, items) == :missing
+
+  each_list_holds_its_status(expected, items, place)
+}
+
+// `present()` shows every expected value that arrived, however long its stretch, and no other.
+pub proof fn present_holds_what_arrived(expected: Series<Int>, items: [Int], place: Int) {
+  require expected.stepping.place_of(expected.stepping.value_at(place)) == :at(place)
+  claim if expected.audit(items) returns report {
+    holds(report.present(), place)
+      == (is_expected(expected, place) and items.has(expected.stepping.value_at(place)))
+  }
+
+  each_list_holds_its_status(expected, items, place)
+  prove if is_expected(expected, place) {
+    expected.is_value_at(place, expected.stepping.value_at(place))
+  }
+}
+
+// `excused()` shows every expected value that was excused and didn't arrive, and no other.
+pub proof fn excused_holds_what_was_let_off(expected: Series<Int>, items: [Int], place: Int) {
+  require expected.stepping.place_of(expected.stepping.value_at(place)) == :at(place)
+  claim if expected.audit(items) returns report {
+    holds(report.excused(), place)
+      == (is_expected(expected, place)
+        and not items.has(expected.stepping.value_at(place))
+        and any span in expected.excuses { span.has(place) })
+  }
+
+  each_list_holds_its_status(expected, items, place)
+  prove if is_expected(expected, place) {
+    expected.is_value_at(place, expected.stepping.value_at(place))
+  }
+}
+
+pub spec fn is_expected(expected: Series<Int>, place: Int) -> Bool {
+  expected.bounds is some(bounds) and bounds.first <= place <= bounds.last
+}
+
+pub spec fn holds(stretches: [Stretch<Int>], place: Int) -> Bool {
+  any stretch in stretches { stretch.places.first <= place <= stretch.places.last }
+}
+
+proof fn each_list_holds_its_status(expected: Series<Int>, items: [Int], place: Int) {
+  spec is_in = is_expected(expected, place)
+  spec status = expected.status_at(place, items)
+  claim if expected.audit(items) returns report {
+    holds(report.present(), place) == (is_in and status == :present)
+      and holds(report.excused(), place) == (is_in and status == :excused)
+      and holds(report.gaps(), place) == (is_in and status == :missing)
+  }
+
   each_place_is_in_one_stretch(expected, items, place)
   if expected.audit(items) returns report {
-    prove expected.status_at(place, items) == :missing
-    if report.stretches.first_where(stretch => stretch.places.has(place)) is some(stretch) {
-      prove stretch.status == expected.status_at(place, items)
-      prove report.gaps().has(stretch)
-    }
+    prove holds(report.stretches, place) == is_in
+    lists_split_the_stretches(report, place, status)
+  }
+}
+
+proof fn lists_split_the_stretches(report: Report<Int>, place: Int, status: Status) {
+  require every stretch in report.stretches {
+    if stretch.places.has(place) { stretch.status == status }
+  }
+
+  spec is_in = holds(report.stretches, place)
+  claim holds(report.present(), place) == (is_in and status == :present)
+  claim holds(report.excused(), place) == (is_in and status == :excused)
+  claim holds(report.gaps(), place) == (is_in and status == :missing)
+
+  if report.stretches.first_where(stretch => stretch.places.has(place)) is some(stretch) {
+    prove if status == :present { report.present().has(stretch) }
+    prove if status == :excused { report.excused().has(stretch) }
+    prove if status == :missing { report.gaps().has(stretch) }
   }
 }
 
@@ -83,24 +149,5 @@ proof fn joined_stretches_hold_once(stretches: [Stretch<Int>], place: Int) {
 
   if stretches.size > 0 {
     joined_stretches_hold_once(stretches[..stretches.size - 1], place)
-  }
-}
-
-proof fn gaps_hold_only_missing_values(expected: Series<Int>, items: [Int], place: Int) {
-  claim if expected.audit(items) returns report {
-    every gap in report.gaps() {
-      if gap.places.has(place) {
-        expected.status_at(place, items) == :missing
-          and expected.bounds is some(bounds)
-          and bounds.has(place)
-      }
-    }
-  }
-
-  each_place_is_in_one_stretch(expected, items, place)
-  if expected.audit(items) returns report {
-    prove every stretch in report.stretches {
-      if stretch.places.has(place) { stretch.status == expected.status_at(place, items) }
-    }
   }
 }

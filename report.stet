@@ -6,7 +6,11 @@ part of series
 pub data Stretch<Value> { status: Status, first: Value, last: Value, places: Span }
 
 // The number of values in the stretch.
-pub fn Stretch.size(self) -> i128 { @places.size() }
+pub fn Stretch.size(self) -> i128 {
+  claim result == width(self)
+
+  @places.size()
+}
 
 pub type StrayReason = off_step | out_of_bounds
 
@@ -26,13 +30,25 @@ pub data Report<Value: Owned + Copy> {
 }
 
 // The unbroken stretches of values that arrived.
-pub fn Report.present(self) -> List<Stretch<Value>> { @with_status(:present) }
+pub fn Report.present(self) -> List<Stretch<Value>> {
+  claim identical(result, @stretches.filter(stretch => stretch.status == :present))
+
+  @with_status(:present)
+}
 
 // The stretches of values that didn't arrive, and were excused.
-pub fn Report.excused(self) -> List<Stretch<Value>> { @with_status(:excused) }
+pub fn Report.excused(self) -> List<Stretch<Value>> {
+  claim identical(result, @stretches.filter(stretch => stretch.status == :excused))
+
+  @with_status(:excused)
+}
 
 // The stretches of values that didn't arrive, and weren't excused.
-pub fn Report.gaps(self) -> List<Stretch<Value>> { @with_status(:missing) }
+pub fn Report.gaps(self) -> List<Stretch<Value>> {
+  claim identical(result, @stretches.filter(stretch => stretch.status == :missing))
+
+  @with_status(:missing)
+}
 
 fn Report.with_status(self, status: Status) -> List<Stretch<Value>> {
   @stretches.filter(stretch => stretch.status == status)

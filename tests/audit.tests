@@ -82,3 +82,13 @@ test "a gap may hold more values than an Int can count" {
   report = Series(integers(), Int.min_value(), Int.max_value()).audit([])
   expect report.count(:missing) == i128(1) << 64
 }
+
+test "a long stretch is listed whole, whatever its status" {
+  var expected = Series(integers(), Int.min_value(), Int.max_value())
+  expected.excuse(Int.min_value(), -1)
+
+  report = expected.audit(List.filled_by(5000, index => index))
+  expect ends(report.excused()) == [(Int.min_value(), -1)]
+  expect ends(report.present()) == [(0, 4999)]
+  expect ends(report.gaps()) == [(5000, Int.max_value())]
+}

@@ -1,5 +1,5 @@
 // Compares the package with a model that visits every expected value, and knows nothing of places.
-import series { Repeat, Series, Status, Stray }
+import series { Repeat, Series, Status, Stray, Stretch }
 import ./helpers { integers, multiples_of }
 
 // With so few numbers, items and excuses often meet.
@@ -62,19 +62,25 @@ fn forward(range: Range) -> Range {
   if range.0 <= range.1 { range } else { (range.1, range.0) }
 }
 
+fn modeled(stretch: Stretch<Int>) -> ModelStretch {
+  ModelStretch {
+    status: stretch.status,
+    first: stretch.first,
+    last: stretch.last,
+    size: stretch.size(),
+  }
+}
+
 fn check_against(model: Model) {
   var expected = Series(multiples_of(model.step), model.bounds.0, model.bounds.1)
   for (first, last) in model.excuses { expected.excuse(first, last) }
   report = expected.audit(model.items)
 
-  stretches = report.stretches.map(stretch => ModelStretch {
-    status: stretch.status,
-    first: stretch.first,
-    last: stretch.last,
-    size: stretch.size(),
-  })
-
-  expect stretches == model.stretches()
+  stretches = model.stretches()
+  expect report.stretches.map(modeled) == stretches
+  expect report.present().map(modeled) == stretches.filter(stretch => stretch.status == :present)
+  expect report.excused().map(modeled) == stretches.filter(stretch => stretch.status == :excused)
+  expect report.gaps().map(modeled) == stretches.filter(stretch => stretch.status == :missing)
   expect report.repeats == model.repeats()
   expect report.strays == model.strays()
   for status in Status.all {
@@ -82,7 +88,7 @@ fn check_against(model: Model) {
   }
 
   for size in 1..8 {
-    roomy = model.stretches().filter(stretch => stretch.status == :missing and stretch.size >= size)
+    roomy = stretches.filter(stretch => stretch.status == :missing and stretch.size >= size)
     expect report.first_gap(size)?.first == roomy.first()?.first
     expect report.tightest_gap(size)?.first == roomy.sorted_by(gap => gap.size).first()?.first
   }
