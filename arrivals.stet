@@ -86,6 +86,10 @@ fn find_repeats<Value: Owned + Copy + Equal>(
   proved require are_in_order(arrivals)
   proved require every arrival in arrivals { arrival.index < items.size }
   claim every repeat in result { is_repeat_among(items, arrivals, repeat) }
+  claim every j in 0..result.size {
+    every i in 0..j { comes_before(arrivals, result[i], result[j]) }
+  }
+
   claim every j in 0..arrivals.size {
     every i in 0..j {
       if arrivals[i].place == arrivals[j].place {
@@ -99,6 +103,10 @@ fn find_repeats<Value: Owned + Copy + Equal>(
     invariant start == 0
       or start == arrivals.size
       or arrivals[start - 1].place < arrivals[start].place
+
+    invariant every repeat in repeats {
+      any i in 0..start { repeat.indexes.first() == arrivals[i].index }
+    }
 
     var end = start + 1
     while end < arrivals.size and arrivals[end].place == arrivals[start].place {
@@ -139,7 +147,20 @@ spec fn is_repeat_among<Value: Equal>(
   any start in 0..arrivals.size { is_repeat_at(items, arrivals, repeat, start) }
 }
 
-// Whether the repeat lists two or more arrivals from `start` on, which all have the same place.
+spec fn comes_before<Value: Equal>(
+  arrivals: [Arrival],
+  a: Repeat<Value>,
+  b: Repeat<Value>,
+) -> Bool {
+  any i in 0..arrivals.size {
+    a.indexes.first() == arrivals[i].index and any j in 0..arrivals.size {
+      b.indexes.first() == arrivals[j].index and arrivals[i].place < arrivals[j].place
+    }
+  }
+}
+
+// Whether the repeat lists two or more arrivals from `start` on, which are all that have their
+// place.
 spec fn is_repeat_at<Value: Equal>(
   items: [Value],
   arrivals: [Arrival],
@@ -151,6 +172,9 @@ spec fn is_repeat_at<Value: Equal>(
     and start + repeat.indexes.size <= arrivals.size
     and repeat.indexes[0] < items.size
     and identical(repeat.value, items[repeat.indexes[0]])
+    and (every arrival in arrivals {
+      if arrival.place == arrivals[start].place { repeat.indexes.has(arrival.index) }
+    })
     and every k, index in repeat.indexes {
       index == arrivals[start + k].index and arrivals[start + k].place == arrivals[start].place
     }

@@ -68,6 +68,26 @@ pub spec fn Series.is_repeat_in(self, items: [Value], repeat: Repeat<Value>) -> 
     and every index in repeat.indexes { index < items.size and @is_value_at(place, items[index]) }
 }
 
+// Whether the repeat leaves out no item that is its value.
+pub spec fn Series.names_all_its_items(self, items: [Value], repeat: Repeat<Value>) -> Bool {
+  place = @expected_place(repeat.value) else return false
+  every index, value in items {
+    if @is_value_at(place, value) { repeat.indexes.has(index) }
+  }
+}
+
+// Whether each repeat's value comes later in the series than those before it, so that none is
+// listed twice.
+pub spec fn Series.are_in_series_order(self, repeats: [Repeat<Value>]) -> Bool {
+  every j in 0..repeats.size {
+    every i in 0..j {
+      @expected_place(repeats[i].value) is some(earlier)
+        and @expected_place(repeats[j].value) is some(later)
+        and earlier < later
+    }
+  }
+}
+
 // Whether one repeat names both of these items.
 pub spec fn are_reported<Value>(repeats: [Repeat<Value>], a: Int, b: Int) -> Bool {
   any repeat in repeats {

@@ -89,6 +89,24 @@ pub proof fn excused_holds_what_was_let_off(expected: Series<Int>, items: [Int],
   }
 }
 
+// Whoever removes the copies that a repeat names has found them all, and has touched nothing else.
+pub proof fn a_repeat_names_exactly_its_copies(expected: Series<Int>, items: [Int]) {
+  claim if expected.audit(items) returns report {
+    every repeat in report.repeats {
+      every index, value in items { repeat.indexes.has(index) == (value == repeat.value) }
+    }
+  }
+}
+
+// They aren't told to do it twice.
+pub proof fn no_value_has_two_repeats(expected: Series<Int>, items: [Int]) {
+  claim if expected.audit(items) returns report {
+    every j in 0..report.repeats.size {
+      every i in 0..j { report.repeats[i].value != report.repeats[j].value }
+    }
+  }
+}
+
 pub spec fn is_expected(expected: Series<Int>, place: Int) -> Bool {
   expected.bounds is some(bounds) and bounds.first <= place <= bounds.last
 }

@@ -67,6 +67,8 @@ pub fn Series.audit(self, items: [Value]) -> Report<Value> {
   // No stray or repeat is overlooked, and none is made up.
   claim @are_strays_of(items, result.strays)
   claim every repeat in result.repeats { @is_repeat_in(items, repeat) }
+  claim every repeat in result.repeats { @names_all_its_items(items, repeat) }
+  claim @are_in_series_order(result.repeats)
   claim every j in 0..items.size {
     every i in 0..j {
       if @expected_place(items[i]) is some(place) and @is_value_at(place, items[j]) {
