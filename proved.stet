@@ -107,6 +107,62 @@ pub proof fn no_value_has_two_repeats(expected: Series<Int>, items: [Int]) {
   }
 }
 
+// The one yes or no can be trusted both ways: it misses no fault, and raises no false alarm.
+pub proof fn clean_means_nothing_is_wrong(expected: Series<Int>, items: [Int]) {
+  claim if expected.audit(items) returns report {
+    report.is_clean()
+      == (all_belong(expected, items) and all_differ(items) and none_is_lost(expected, items))
+  }
+
+  if expected.audit(items) returns report {
+    prove (report.strays.size == 0) == all_belong(expected, items) by {
+      if report.strays.first() is some(stray) { prove not belongs(expected, items[stray.index]) }
+    }
+
+    prove if all_belong(expected, items) { (report.repeats.size == 0) == all_differ(items) } by {
+      if report.repeats.first() is some(repeat) {
+        prove items[repeat.indexes[0]] == items[repeat.indexes[1]]
+      }
+    }
+
+    prove every place: Int {
+      holds(report.gaps(), place) == is_lost(expected, items, place)
+    } by {
+      each_list_holds_its_status(expected, items, place)
+    }
+
+    if report.gaps().first() is some(gap) { prove holds(report.gaps(), gap.places.first) }
+  }
+}
+
+pub spec fn all_belong(expected: Series<Int>, items: [Int]) -> Bool {
+  every value in items { belongs(expected, value) }
+}
+
+pub spec fn belongs(expected: Series<Int>, value: Int) -> Bool {
+  expected.stepping.place_of(value) is :at(place)
+    and is_expected(expected, place)
+    and expected.stepping.value_at(place) == value
+}
+
+pub spec fn all_differ(items: [Int]) -> Bool {
+  every j in 0..items.size {
+    every i in 0..j { items[i] != items[j] }
+  }
+}
+
+pub spec fn none_is_lost(expected: Series<Int>, items: [Int]) -> Bool {
+  every place: Int { not is_lost(expected, items, place) }
+}
+
+pub spec fn is_lost(expected: Series<Int>, items: [Int], place: Int) -> Bool {
+  is_expected(expected, place)
+    and (every span in expected.excuses { not span.has(place) })
+    and every value in items {
+      not (belongs(expected, value) and expected.stepping.place_of(value) == :at(place))
+    }
+}
+
 pub spec fn is_expected(expected: Series<Int>, place: Int) -> Bool {
   expected.bounds is some(bounds) and bounds.first <= place <= bounds.last
 }

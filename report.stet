@@ -56,6 +56,8 @@ fn Report.with_status(self, status: Status) -> List<Stretch<Value>> {
 
 // Whether nothing is missing, repeated or stray.
 pub fn Report.is_clean(self) -> Bool {
+  claim result == (@gaps().size == 0 and @repeats.size == 0 and @strays.size == 0)
+
   @stretches.all(stretch => stretch.status != :missing)
     and @repeats.is_empty()
     and @strays.is_empty()

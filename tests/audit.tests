@@ -60,6 +60,19 @@ test "a report is clean only if it has no gap, repeat or stray" {
   expect not expected.audit([1, 3, 4]).is_clean()
 }
 
+test "an item that's off the step spoils a report that's otherwise clean" {
+  expected = Series(multiples_of(5), 0, 5)
+  expect expected.audit([0, 5]).is_clean()
+  expect not expected.audit([0, 3, 5]).is_clean()
+}
+
+test "a report is clean if nothing came, and nothing had to" {
+  var excused = Series(integers(), 1, 3)
+  excused.excuse(1, 3)
+  expect excused.audit([]).is_clean()
+  expect Series(multiples_of(5), 6, 9).audit([]).is_clean()
+}
+
 test "bounds between two steps take in only the values between them" {
   expect ends(Series(multiples_of(5), -7, 13).audit([]).gaps()) == [(-5, 10)]
 }

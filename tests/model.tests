@@ -58,6 +58,11 @@ fn Model.strays(self) -> List<Stray<Int>> {
   strays
 }
 
+fn Model.is_clean(self) -> Bool {
+  @items.all(item => @values().has(item) and @items.count(other => other == item) == 1)
+    and @values().all(value => @status(value) != :missing)
+}
+
 fn forward(range: Range) -> Range {
   if range.0 <= range.1 { range } else { (range.1, range.0) }
 }
@@ -83,6 +88,7 @@ fn check_against(model: Model) {
   expect report.gaps().map(modeled) == stretches.filter(stretch => stretch.status == :missing)
   expect report.repeats == model.repeats()
   expect report.strays == model.strays()
+  expect report.is_clean() == model.is_clean()
   for status in Status.all {
     expect report.count(status) == model.values().count(value => model.status(value) == status)
   }
