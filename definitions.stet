@@ -45,12 +45,20 @@ pub spec fn Series.names_its_ends(self, stretch: Stretch<Value>) -> Bool {
     and stretch.last == @stepping.value_at(stretch.places.last)
 }
 
-// Whether the strays are exactly the items that aren't expected values, each once and in order.
+// Whether `place_of` puts the value at a place that isn't within the bounds.
+pub spec fn Series.is_outside(self, value: Value) -> Bool {
+  @stepping.place_of(value) is :at(place)
+    and not (@bounds is some(bounds) and bounds.first <= place <= bounds.last)
+}
+
+// Whether the strays are exactly the items that aren't expected values, each once, in order and
+// with the right reason.
 pub spec fn Series.are_strays_of(self, items: [Value], strays: [Stray<Value>]) -> Bool {
   (every stray in strays {
     stray.index < items.size
       and identical(stray.value, items[stray.index])
       and @expected_place(stray.value) is none
+      and (stray.reason == :out_of_bounds) == @is_outside(stray.value)
   })
     and (every i in 1..strays.size { strays[i - 1].index < strays[i].index })
     and every index, value in items {

@@ -102,6 +102,15 @@ pub fn Report.tightest_gap(self, size: i128) -> Stretch<Value>? {
     }
   }
 
+  // A tie goes to the earlier gap.
+  claim if result is some(gap) {
+    any i in 0..@stretches.size {
+      identical(gap, @stretches[i]) and every j in 0..i {
+        if is_gap_of(size, @stretches[j]) { width(gap) < width(@stretches[j]) }
+      }
+    }
+  }
+
   @stretches.filter(stretch => stretch.has_room_for(size)).min_by(stretch => stretch.size())
 }
 

@@ -26,6 +26,7 @@ pub type Series<Value: Owned + Copy + Equal> {
 pub fn Series.new(take stepping: Stepping<Value>, first: Value, last: Value) -> Series<Value>
     fails RangeError {
   claim succeeds == (old stepping).is_range(first, last)
+  claim if fails error { error == (old stepping).why_refused(first, last) }
   claim if succeeds { (old stepping).is_span_between(first, last, result.bounds) }
   claim if succeeds {
     identical(result.stepping, old stepping) and result.excuses.size == 0
@@ -39,6 +40,7 @@ pub fn Series.new(take stepping: Stepping<Value>, first: Value, last: Value) -> 
 // overlap, and may reach outside the bounds.
 pub fn Series.excuse(edit self, first: Value, last: Value) fails RangeError {
   claim succeeds == @stepping.is_range(first, last)
+  claim if fails error { error == @stepping.why_refused(first, last) }
   claim every place: Int {
     places.is_excused(place, @excuses)
       == (places.is_excused(place, old @excuses)
@@ -46,6 +48,9 @@ pub fn Series.excuse(edit self, first: Value, last: Value) fails RangeError {
   }
 
   claim @bounds == old @bounds and identical(@stepping, old @stepping)
+
+  // However wide an excuse is, it adds no more to an audit's work than a narrow one.
+  claim @excuses.size <= (old @excuses).size + 1
 
   if @stepping.span_between(first, last) is some(span) { @excuses.push(span) }
 }

@@ -34,6 +34,7 @@ RangeError is Shown {
 // Returns the places of the series' values from `first` to `last`, or none if there aren't any.
 fn Stepping.span_between(self, first: Value, last: Value) -> Span? fails RangeError {
   claim succeeds == @is_range(first, last)
+  claim if fails error { error == @why_refused(first, last) }
   claim if succeeds { @is_span_between(first, last, result) }
 
   low = @half_steps(first) else fail :first_has_no_place
@@ -67,6 +68,12 @@ pub spec fn Stepping.is_range(self, first: Value, last: Value) -> Bool {
     (:at(low) | :after(low), :at(high) | :after(high)) => low <= high
     else => false
   }
+}
+
+// What's wrong with two values that aren't a range.
+pub spec fn Stepping.why_refused(self, first: Value, last: Value) -> RangeError {
+  if not @has_place(first) { return :first_has_no_place }
+  if @has_place(last) { :backward } else { :last_has_no_place }
 }
 
 pub spec fn Stepping.has_place(self, value: Value) -> Bool {

@@ -88,6 +88,7 @@ test "bounds that are backward or have no place are refused" {
   expect Series(multiples_of(5), 6, 5) fails :backward
   expect Series(invoices(), "first", "INV-009") fails :first_has_no_place
   expect Series(invoices(), "INV-001", "last") fails :last_has_no_place
+  expect Series(invoices(), "first", "last") fails :first_has_no_place
   expect Series(rounded_multiples_of(5), 7, 20) fails :first_has_no_place
 }
 
