@@ -1,6 +1,6 @@
 // Laws about the harm that an audit must never do, worded without the audit's own definitions. The
 // package's users can't import this file.
-import ./series { Report, Series, Status, Stretch }
+import ./series { Repeat, Report, Series, Status, Stretch, audit_each, indexes_of, values_of }
 
 // No value is counted twice or left out, and nothing outside the bounds is counted.
 pub proof fn each_place_is_in_one_stretch(expected: Series<Int>, items: [Int], place: Int) {
@@ -135,6 +135,99 @@ pub proof fn clean_means_nothing_is_wrong(expected: Series<Int>, items: [Int]) {
   }
 }
 
+// Among mixed items, a lost value is still in a gap, even if another series received that value.
+pub proof fn only_its_own_item_fills_a_gap(
+  expected: Map<Int, Series<Int>>,
+  items: [(Int, Int)],
+  name: Int,
+  place: Int,
+) {
+  require expected.has(name) and is_expected(expected[name], place)
+  require not items.has((name, expected[name].stepping.value_at(place)))
+  require every span in expected[name].excuses { not span.has(place) }
+  claim if audit_each(expected, items) returns audits {
+    not audits.reports[name].is_clean() and holds(audits.reports[name].gaps(), place)
+  }
+
+  a_lost_value_is_in_a_gap(expected[name], values_of(name, items), place)
+}
+
+// Whoever follows an index into the mixed items finds the item that was meant, and never another
+// series' item. A repeat still names every copy.
+pub proof fn indexes_lead_to_the_right_items(
+  expected: Map<Int, Series<Int>>,
+  items: [(Int, Int)],
+  name: Int,
+) {
+  require expected.has(name)
+  claim if audit_each(expected, items) returns audits {
+    every stray in audits.reports[name].strays { items.get(stray.index) == (name, stray.value) }
+  }
+
+  claim if audit_each(expected, items) returns audits {
+    every repeat in audits.reports[name].repeats {
+      every index: Size {
+        repeat.indexes.has(index) == (items.get(index) == (name, repeat.value))
+      }
+    }
+  }
+
+  a_repeat_names_exactly_its_copies(expected[name], values_of(name, items))
+  if audit_each(expected, items) returns audits {
+    alone = expected[name].audit(values_of(name, items))
+    prove every i, repeat in audits.reports[name].repeats {
+      every index: Size {
+        repeat.indexes.has(index) == (items.get(index) == (name, repeat.value))
+      }
+    } by {
+      renumbering_keeps_the_copies(items, name, alone.repeats[i], repeat)
+    }
+  }
+}
+
+// No mixed item goes unnoticed. It's unknown, or else its own series shows it as present or a
+// stray.
+pub proof fn every_mixed_item_is_noticed(
+  expected: Map<Int, Series<Int>>,
+  items: [(Int, Int)],
+  index: Size,
+  name: Int,
+  value: Int,
+) {
+  require items.get(index) == (name, value)
+  claim if audit_each(expected, items) returns audits {
+    audits.unknown.has(index) == not expected.has(name)
+  }
+
+  claim if audit_each(expected, items) returns audits {
+    if expected.get(name) is some(own) {
+      if own.expected_place(value) is some(place) {
+        holds(audits.reports[name].present(), place)
+      } else {
+        any stray in audits.reports[name].strays { stray.index == index }
+      }
+    }
+  }
+
+  own_items_are_all_taken(items, name)
+  values = values_of(name, items)
+  if expected.get(name) is some(own)
+      and indexes_of(name, items, items.size).find(index) is some(k) {
+    prove values[k] == value
+    if audit_each(expected, items) returns audits {
+      if own.audit(values) returns alone {
+        if own.expected_place(value) is some(place) {
+          prove own.is_value_at(place, values[k])
+          each_list_holds_its_status(own, values, place)
+          prove identical(audits.reports[name].present(), alone.present())
+        } else if alone.strays.find_where(stray => stray.index == k) is some(i) {
+          prove audits.reports[name].strays[i].index == index
+        }
+      }
+    }
+  }
+}
+
 pub spec fn all_belong(expected: Series<Int>, items: [Int]) -> Bool {
   every value in items { belongs(expected, value) }
 }
@@ -223,5 +316,47 @@ proof fn joined_stretches_hold_once(stretches: [Stretch<Int>], place: Int) {
 
   if stretches.size > 0 {
     joined_stretches_hold_once(stretches[..stretches.size - 1], place)
+  }
+}
+
+proof fn own_items_are_all_taken(items: [(Int, Int)], name: Int) {
+  spec indexes = indexes_of(name, items, items.size)
+  claim values_of(name, items).size == indexes.size
+  claim every k, index in indexes { items[index] == (name, values_of(name, items)[k]) }
+  claim every index, item in items {
+    if item.0 == name { indexes.has(index) }
+  }
+}
+
+proof fn renumbering_keeps_the_copies(
+  items: [(Int, Int)],
+  name: Int,
+  alone: Repeat<Int>,
+  repeat: Repeat<Int>,
+) {
+  spec indexes = indexes_of(name, items, items.size)
+  spec values = values_of(name, items)
+
+  require every k, value in values { alone.indexes.has(k) == (value == alone.value) }
+  require repeat.value == alone.value and repeat.indexes.size == alone.indexes.size
+  require every i, index in repeat.indexes { indexes.get(alone.indexes[i]) == index }
+
+  claim every index: Size {
+    repeat.indexes.has(index) == (items.get(index) == (name, repeat.value))
+  }
+
+  own_items_are_all_taken(items, name)
+  prove every i, index in repeat.indexes { items.get(index) == (name, repeat.value) } by {
+    prove alone.indexes.has(alone.indexes[i])
+    prove values[alone.indexes[i]] == alone.value
+  }
+
+  prove every index, item in items {
+    if item == (name, repeat.value) { repeat.indexes.has(index) }
+  } by {
+    if indexes.find(index) is some(k) {
+      prove values[k] == alone.value
+      if alone.indexes.find(k) is some(i) { prove repeat.indexes[i] == index }
+    }
   }
 }
