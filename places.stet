@@ -54,6 +54,7 @@ pub fn divide(bounds: Span, arrived: [Int], excuses: [Span]) -> List<Run> {
   // The runs cover the bounds exactly once, and each place has the status that it should.
   claim result.size > 0 and are_joined(result)
   claim result[0].span.first == bounds.first and result[result.size - 1].span.last == bounds.last
+  claim every run in result { bounds.has(run.span.first) and bounds.has(run.span.last) }
   claim every run in result { is_right(run, arrived, excuses) }
   claim result.sum(run => run.span.last - run.span.first + 1) == bounds.last - bounds.first + 1
 
