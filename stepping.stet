@@ -50,6 +50,8 @@ fn Stepping.span_between(self, first: Value, last: Value) -> Span? fails RangeEr
 
 // Returns twice a value's place, plus one if it's between that place and the next.
 fn Stepping.half_steps(self, value: Value) -> i128? {
+  claim if result is some(count) { -(1 << 64) <= count < 1 << 64 }
+
   match @place_of(value) {
     // If `place_of` rounded the value, its place could be on either side, and an excuse that took
     // it on trust could hide a missing value.
