@@ -1,5 +1,8 @@
-// Laws about the harm that an audit must never do, worded without the audit's own definitions. The
-// package's users can't import this file.
+// Laws about the harm that an audit must never do, worded from the user's side. The package's users
+// can't import this file.
+
+part proofs/lemmas
+
 import ./series { Repeat, Report, Series, Status, Stretch, audit_each, indexes_of, values_of }
 
 // No value is counted twice or left out, and nothing outside the bounds is counted.
@@ -228,10 +231,13 @@ pub proof fn every_mixed_item_is_noticed(
   }
 }
 
+// The laws above are written in terms of these definitions, which are never compiled.
+
 pub spec fn all_belong(expected: Series<Int>, items: [Int]) -> Bool {
   every value in items { belongs(expected, value) }
 }
 
+// Whether the value is on the step, and within the bounds.
 pub spec fn belongs(expected: Series<Int>, value: Int) -> Bool {
   expected.stepping.place_of(value) is :at(place)
     and is_expected(expected, place)
@@ -248,6 +254,7 @@ pub spec fn none_is_lost(expected: Series<Int>, items: [Int]) -> Bool {
   every place: Int { not is_lost(expected, items, place) }
 }
 
+// Whether the value at this place is expected, isn't excused, and didn't arrive.
 pub spec fn is_lost(expected: Series<Int>, items: [Int], place: Int) -> Bool {
   is_expected(expected, place)
     and (every span in expected.excuses { not span.has(place) })
@@ -262,101 +269,4 @@ pub spec fn is_expected(expected: Series<Int>, place: Int) -> Bool {
 
 pub spec fn holds(stretches: [Stretch<Int>], place: Int) -> Bool {
   any stretch in stretches { stretch.places.first <= place <= stretch.places.last }
-}
-
-proof fn each_list_holds_its_status(expected: Series<Int>, items: [Int], place: Int) {
-  spec is_in = is_expected(expected, place)
-  spec status = expected.status_at(place, items)
-  claim if expected.audit(items) returns report {
-    holds(report.present(), place) == (is_in and status == :present)
-      and holds(report.excused(), place) == (is_in and status == :excused)
-      and holds(report.gaps(), place) == (is_in and status == :missing)
-  }
-
-  each_place_is_in_one_stretch(expected, items, place)
-  if expected.audit(items) returns report {
-    prove holds(report.stretches, place) == is_in
-    lists_split_the_stretches(report, place, status)
-  }
-}
-
-proof fn lists_split_the_stretches(report: Report<Int>, place: Int, status: Status) {
-  require every stretch in report.stretches {
-    if stretch.places.has(place) { stretch.status == status }
-  }
-
-  spec is_in = holds(report.stretches, place)
-  claim holds(report.present(), place) == (is_in and status == :present)
-  claim holds(report.excused(), place) == (is_in and status == :excused)
-  claim holds(report.gaps(), place) == (is_in and status == :missing)
-
-  if report.stretches.first_where(stretch => stretch.places.has(place)) is some(stretch) {
-    prove if status == :present { report.present().has(stretch) }
-    prove if status == :excused { report.excused().has(stretch) }
-    prove if status == :missing { report.gaps().has(stretch) }
-  }
-}
-
-proof fn joined_stretches_hold_once(stretches: [Stretch<Int>], place: Int) {
-  require every i in 1..stretches.size {
-    stretches[i].places.first == stretches[i - 1].places.last + 1
-  }
-
-  claim if stretches.size > 0 {
-    stretches[0].places.first <= stretches[stretches.size - 1].places.last
-  }
-
-  claim stretches.count(stretch => stretch.places.has(place))
-    == if stretches.size > 0
-        and stretches[0].places.first <= place <= stretches[stretches.size - 1].places.last {
-          1
-        } else {
-          0
-        }
-
-  if stretches.size > 0 {
-    joined_stretches_hold_once(stretches[..stretches.size - 1], place)
-  }
-}
-
-proof fn own_items_are_all_taken(items: [(Int, Int)], name: Int) {
-  spec indexes = indexes_of(name, items, items.size)
-  claim values_of(name, items).size == indexes.size
-  claim every k, index in indexes { items[index] == (name, values_of(name, items)[k]) }
-  claim every index, item in items {
-    if item.0 == name { indexes.has(index) }
-  }
-}
-
-proof fn renumbering_keeps_the_copies(
-  items: [(Int, Int)],
-  name: Int,
-  alone: Repeat<Int>,
-  repeat: Repeat<Int>,
-) {
-  spec indexes = indexes_of(name, items, items.size)
-  spec values = values_of(name, items)
-
-  require every k, value in values { alone.indexes.has(k) == (value == alone.value) }
-  require repeat.value == alone.value and repeat.indexes.size == alone.indexes.size
-  require every i, index in repeat.indexes { indexes.get(alone.indexes[i]) == index }
-
-  claim every index: Size {
-    repeat.indexes.has(index) == (items.get(index) == (name, repeat.value))
-  }
-
-  own_items_are_all_taken(items, name)
-  prove every i, index in repeat.indexes { items.get(index) == (name, repeat.value) } by {
-    prove alone.indexes.has(alone.indexes[i])
-    prove values[alone.indexes[i]] == alone.value
-  }
-
-  prove every index, item in items {
-    if item == (name, repeat.value) { repeat.indexes.has(index) }
-  } by {
-    if indexes.find(index) is some(k) {
-      prove values[k] == alone.value
-      if alone.indexes.find(k) is some(i) { prove repeat.indexes[i] == index }
-    }
-  }
 }
