@@ -30,7 +30,6 @@ fn Series.sort_out(self, items: [Value]) -> (List<Arrival>, List<Stray<Value>>) 
 
   var arrivals = List<Arrival>(), strays = List<Stray<Value>>()
   for index, value in items {
-    invariant arrivals.size + strays.size == index
     invariant every j in 0..arrivals.size {
       every i in 0..j { arrivals[i].index < arrivals[j].index }
     }

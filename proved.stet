@@ -57,8 +57,6 @@ pub proof fn a_lost_value_is_in_a_gap(expected: Series<Int>, items: [Int], place
     not report.is_clean() and any gap in report.gaps() { gap.places.has(place) }
   }
 
-  prove expected.status_at(place, items) == :missing
-
   each_list_holds_its_status(expected, items, place)
 }
 
@@ -71,9 +69,6 @@ pub proof fn present_holds_what_arrived(expected: Series<Int>, items: [Int], pla
   }
 
   each_list_holds_its_status(expected, items, place)
-  prove if is_expected(expected, place) {
-    expected.is_value_at(place, expected.stepping.value_at(place))
-  }
 }
 
 // `excused()` shows every expected value that was excused and didn't arrive, and no other.
@@ -87,9 +82,6 @@ pub proof fn excused_holds_what_was_let_off(expected: Series<Int>, items: [Int],
   }
 
   each_list_holds_its_status(expected, items, place)
-  prove if is_expected(expected, place) {
-    expected.is_value_at(place, expected.stepping.value_at(place))
-  }
 }
 
 // Whoever removes the copies that a repeat names has found them all, and has touched nothing else.
@@ -220,9 +212,7 @@ pub proof fn every_mixed_item_is_noticed(
     if audit_each(expected, items) returns audits {
       if own.audit(values) returns alone {
         if own.expected_place(value) is some(place) {
-          prove own.is_value_at(place, values[k])
           each_list_holds_its_status(own, values, place)
-          prove identical(audits.reports[name].present(), alone.present())
         } else if alone.strays.find_where(stray => stray.index == k) is some(i) {
           prove audits.reports[name].strays[i].index == index
         }

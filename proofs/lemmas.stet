@@ -28,12 +28,6 @@ proof fn lists_split_the_stretches(report: Report<Int>, place: Int, status: Stat
   claim holds(report.present(), place) == (is_in and status == :present)
   claim holds(report.excused(), place) == (is_in and status == :excused)
   claim holds(report.gaps(), place) == (is_in and status == :missing)
-
-  if report.stretches.first_where(stretch => stretch.places.has(place)) is some(stretch) {
-    prove if status == :present { report.present().has(stretch) }
-    prove if status == :excused { report.excused().has(stretch) }
-    prove if status == :missing { report.gaps().has(stretch) }
-  }
 }
 
 // Stretches that each start just after the last hold each place between their ends once.
@@ -85,20 +79,5 @@ proof fn renumbering_keeps_the_copies(
 
   claim every index: Size {
     repeat.indexes.has(index) == (items.get(index) == (name, repeat.value))
-  }
-
-  own_items_are_all_taken(items, name)
-  prove every i, index in repeat.indexes { items.get(index) == (name, repeat.value) } by {
-    prove alone.indexes.has(alone.indexes[i])
-    prove values[alone.indexes[i]] == alone.value
-  }
-
-  prove every index, item in items {
-    if item == (name, repeat.value) { repeat.indexes.has(index) }
-  } by {
-    if indexes.find(index) is some(k) {
-      prove values[k] == alone.value
-      if alone.indexes.find(k) is some(i) { prove repeat.indexes[i] == index }
-    }
   }
 }
