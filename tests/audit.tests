@@ -1,4 +1,4 @@
-import series { Repeat, Series, Stray }
+import series { RangeError, Repeat, Series, Stray }
 import ./helpers { ends, integers, invoices, multiples_of, rounded_multiples_of }
 
 test "items in any order give unbroken stretches and gaps, out to the bounds" {
@@ -90,6 +90,14 @@ test "bounds that are backward or have no place are refused" {
   expect Series(invoices(), "INV-001", "last") fails :last_has_no_place
   expect Series(invoices(), "first", "last") fails :first_has_no_place
   expect Series(rounded_multiples_of(5), 7, 20) fails :first_has_no_place
+}
+
+test "a refusal's message says which end is at fault" {
+  expect RangeError.all.map(error => "{error}") == [
+    "the range's first value has no place in the series",
+    "the range's last value has no place in the series",
+    "the range's first value comes after its last",
+  ]
 }
 
 test "a gap may hold more values than an Int can count" {
