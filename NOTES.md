@@ -14,9 +14,13 @@
    or that I excused, never is.
 3. A gap is as wide as it can be, and so is an unbroken stretch.
 4. None of my items goes unnoticed. Each one makes its value present or is reported as a stray, and
-   a value that came more than once is reported with all of its items.
+   a value that came more than once is reported once, with all of its items.
 5. If a gap of the size that I want exists, I get one, and none is earlier (or tighter).
-6. The work depends on how many items and excuses I give, however wide the gaps are.
+6. The work depends on how many items and excuses I give, however wide the gaps are. With
+   several series, each one adds only its own work, however many items the others have.
+7. A report is clean exactly when nothing is lost, repeated or stray.
+8. All of these hold for each series among mixed items, and an item that names no series is reported.
+9. My `value_at` is only asked about places within the bounds, and the ends of my ranges.
 
 ## Other rules
 - A stray that comes twice is two strays, and not a repeat.
@@ -25,6 +29,7 @@
 - A range whose ends fall between the same two steps is accepted, and holds no values. That's the
   only way to expect nothing, since bounds such as 1 to 0 are refused as backward.
 - A bound or an end of an excuse that's `:at` a place, but isn't the value there, has no place.
+- If neither end of a range has a place, the error is `:first_has_no_place`.
 - Every gap is wide enough for a wanted size of 0 or less.
 - `audit_each` reports on every expected series, in the order given, even if it has no items. Its
   indexes are positions in the mixed items.

@@ -65,29 +65,59 @@ and the ends of the ranges that you give.
 | `report.first_gap(size)`, `tightest_gap(size)` | The earliest or the smallest gap of at least that many values, if there is one. A tie goes to the earlier gap. |
 
 An audit sorts the items and the excuses, and passes over them once. A million of each take under
-half a second, and about 300 MB.
+half a second, and about 300 MB. `audit_each` passes over the mixed items once to group them, and
+takes about as long for 2,000,000 items in 200,000 series.
 
 ## What's proved
-The proofs are checked for Int values with any stepping functions that return, and for the demo's
-texts and dates. That a value which arrived counts as present relies on your `place_of` undoing your
-`value_at`.
+Of one audit:
 - Every expected value is in exactly one stretch, and the three counts add up to the number expected.
 - A value is present if it arrived, excused if it didn't and an excuse covers it, and otherwise
   missing. So no gap holds an excused value or one that arrived, and a lost value is always in a gap.
-- Every stretch is as wide as possible, and its `first` and `last` are the values at its ends.
-- Bounds and excuses take in exactly the values between their ends. They're refused exactly when
-  they're backward or an end has no place, and a refused excuse excuses nothing.
-- The strays are exactly the items that aren't expected values. Any two items with the same expected
-  value are named by a repeat, and a repeat names only such items.
+- Every stretch is as wide as possible, its `first` and `last` are the values at its ends, and its
+  `size()` is the number of its values.
+- `present()`, `excused()` and `gaps()` give all the stretches of their status, in order, however
+  long they are.
+- The strays are exactly the items that aren't expected values, each once, in order and with the
+  right reason.
+- Each expected value that came more than once has exactly one repeat, which names all of its items
+  and no others. There are no other repeats, and they're in the order of the series.
+- `is_clean()` is true exactly when every item is an expected value, no two items are equal, and
+  every expected value arrived or was excused.
 - `first_gap` and `tightest_gap` find a gap whenever one is wide enough, and no such gap is earlier
-  or smaller, respectively.
+  or smaller, respectively. A tie goes to the earlier gap.
 - There are at most two stretches for each item and excuse, plus one, however wide the gaps are.
+
+Of `audit_each`:
+- There's a report for each expected series, in the order given, and for no other. It's the report
+  that `audit` gives for that series' own items, apart from its indexes. So all of the above holds
+  for each series, and one series' item never fills another's gap.
+- Each index in a stray or a repeat is the position, among the mixed items, of the item that's meant.
+- `unknown` lists exactly the items that name no expected series, in order.
+
+Of the rest:
+- Bounds and excuses take in exactly the values between their ends. They're refused exactly when
+  they're backward or an end has no place, with the `RangeError` that says so. A refused excuse
+  excuses nothing.
+- `Series(…)` and `excuse` only ask `value_at` about a place that one of their two ends is `:at`.
+  `audit` only asks about places within the bounds, and `audit_each` within some series' bounds.
 - No item, bound or excuse makes the package's own indexing or arithmetic fail, even at the ends of
-  Int. Your stepping functions are up to you.
+  Int.
+
+### Where the proofs stop
+- They're checked for Int values and names, with any stepping functions, and again for the calls
+  that the demo makes with texts and dates. For your own types, put a claim on the function of yours
+  that calls the package.
+- They're about calls that return. Your stepping functions may still panic or run forever, and an
+  audit may run out of memory.
+- That a value which arrived counts as present relies on your `place_of` undoing your `value_at`.
+  Nothing checks that. If it doesn't, that value is reported as missing or excused, though it came.
+- What `value_at` is asked is proved by watching one stand-in for it, beside any `place_of`.
+- A `Report` is plain data, so nothing holds of one that you've built or changed yourself, except
+  that its methods read it rightly.
 
 ## What's only tested
-- A stray's reason, the order of the repeats and that each is listed once, and how `tightest_gap`
-  breaks a tie. These are compared with a model that visits every value.
-- `audit_each`'s grouping and indexes, `present()`, `excused()`, which `RangeError` you get, and
-  `is_clean()` apart from that a lost value makes it false.
-- The running time, by auditing a million items and excuses scattered over the whole range of Int.
+- The running time. The scripts in test/ audit a million items and excuses in five shapes, and
+  2,000,000 items in 200,000 series in three. Each has 20 s of CPU time, which catches work that
+  grows with a gap's width or with the square of the input, but not a slowdown of a few times.
+- That `audit_each` only asks each series' `value_at` about that same series' bounds.
+- The wording of a `RangeError`'s message.

@@ -50,6 +50,7 @@ fn Stepping.span_between(self, first: Value, last: Value) -> Span? fails RangeEr
 
 // Returns twice a value's place, plus one if it's between that place and the next.
 fn Stepping.half_steps(self, value: Value) -> i128? {
+  // So rounding one up can't overflow.
   claim if result is some(count) { -(1 << 64) <= count < 1 << 64 }
 
   match @place_of(value) {
