@@ -80,4 +80,23 @@ proof fn renumbering_keeps_the_copies(
   claim every index: Size {
     repeat.indexes.has(index) == (items.get(index) == (name, repeat.value))
   }
+
+  // The k-th of the series' values is the mixed item at `indexes[k]`.
+  own_items_are_all_taken(items, name)
+
+  // So each index that's named leads to a copy.
+  prove every i, index in repeat.indexes { items.get(index) == (name, repeat.value) } by {
+    prove alone.indexes.has(alone.indexes[i])
+    prove values[alone.indexes[i]] == alone.value
+  }
+
+  // And each copy is one of those values, so it was named before, and still is.
+  prove every index, item in items {
+    if item == (name, repeat.value) { repeat.indexes.has(index) }
+  } by {
+    if indexes.find(index) is some(k) {
+      prove values[k] == alone.value
+      if alone.indexes.find(k) is some(i) { prove repeat.indexes[i] == index }
+    }
+  }
 }
