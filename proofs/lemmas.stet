@@ -73,7 +73,10 @@ proof fn renumbering_keeps_the_copies(
   spec indexes = indexes_of(name, items, items.size)
   spec values = values_of(name, items)
 
-  require every k, value in values { alone.indexes.has(k) == (value == alone.value) }
+  require every k, value in values {
+    (any named in alone.indexes { named == k }) == (value == alone.value)
+  }
+
   require repeat.value == alone.value and repeat.indexes.size == alone.indexes.size
   require every i, index in repeat.indexes { indexes.get(alone.indexes[i]) == index }
 
@@ -86,7 +89,6 @@ proof fn renumbering_keeps_the_copies(
 
   // So each index that's named leads to a copy.
   prove every i, index in repeat.indexes { items.get(index) == (name, repeat.value) } by {
-    prove alone.indexes.has(alone.indexes[i])
     prove values[alone.indexes[i]] == alone.value
   }
 
@@ -96,7 +98,9 @@ proof fn renumbering_keeps_the_copies(
   } by {
     if indexes.find(index) is some(k) {
       prove values[k] == alone.value
-      if alone.indexes.find(k) is some(i) { prove repeat.indexes[i] == index }
+      if alone.indexes.find_where(named => named == k) is some(i) {
+        prove repeat.indexes[i] == index
+      }
     }
   }
 }
