@@ -21,6 +21,7 @@
 7. A report is clean exactly when nothing is lost, repeated or stray.
 8. All of these hold for each series among mixed items, and an item that names no series is reported.
 9. My `value_at` is only asked about places within the bounds, and the ends of my ranges.
+10. No call crashes or hangs, unless my own stepping functions do.
 
 ## Other rules
 - A stray that comes twice is two strays, and not a repeat.

@@ -100,15 +100,15 @@ Of the rest:
   excuses nothing.
 - `Series(…)` and `excuse` only ask `value_at` about a place that one of their two ends is `:at`.
   `audit` only asks about places within the bounds, and `audit_each` within some series' bounds.
-- No item, bound or excuse makes the package's own indexing or arithmetic fail, even at the ends of
-  Int.
+- No item, bound or excuse makes a call panic or run forever, even at the ends of Int, unless your
+  own stepping functions do. Nor does reading a report.
 
 ### Where the proofs stop
 - They're checked for Int values and names, with any stepping functions, and again for the calls
   that the demo makes with texts and dates. For your own types, put a claim on the function of yours
   that calls the package.
-- They're about calls that return. Your stepping functions may still panic or run forever, and an
-  audit may run out of memory.
+- Your stepping functions may still panic or run forever, and an audit may run out of memory. The
+  proofs say nothing of such a call's answer.
 - That a value which arrived counts as present relies on your `place_of` undoing your `value_at`.
   Nothing checks that. If it doesn't, that value is reported as missing or excused, though it came.
 - What `value_at` is asked is proved by watching one stand-in for it, beside any `place_of`.
