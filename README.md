@@ -120,8 +120,8 @@ Of the rest:
 ## What's only tested
 - The running time of a whole call, which also sorts and groups the items, finds the repeats and
   calls your stepping functions. The scripts in test/ audit a million items and excuses in five
-  shapes, and 2,000,000 items in 200,000 series in three. Each has 20 s of CPU time, which catches
-  work that grows with a gap's width or with the square of the input, but not a slowdown of a few
-  times.
+  shapes, 2,000,000 items in 200,000 series in three, and a few items with gaps and excuses of each
+  width from 1 to 2^60. Each has 20 s of CPU time, which catches work that grows with the square of
+  the input, or with widths of millions, but not a slowdown of a few times.
 - That `audit_each` only asks each series' `value_at` about that same series' bounds.
 - The wording of a `RangeError`'s message.
