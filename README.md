@@ -101,7 +101,8 @@ Of the rest:
   they're backward or an end has no place, with the `RangeError` that says so. A refused excuse
   excuses nothing.
 - `Series(…)` and `excuse` only ask `value_at` about a place that one of their two ends is `:at`.
-  `audit` only asks about places within the bounds, and `audit_each` within some series' bounds.
+  `audit` only asks about places within the bounds, and `audit_each` only asks each series'
+  `value_at` within that series' bounds.
 - No item, bound or excuse makes a call panic or run forever, even at the ends of Int, unless your
   own stepping functions do. Nor does reading a report.
 
@@ -113,7 +114,8 @@ Of the rest:
   proofs say nothing of such a call's answer.
 - That a value which arrived counts as present relies on your `place_of` undoing your `value_at`.
   Nothing checks that. If it doesn't, that value is reported as missing or excused, though it came.
-- What `value_at` is asked is proved by watching one stand-in for it, beside any `place_of`.
+- What `value_at` is asked is proved by watching one stand-in for it, beside any `place_of`. Among
+  several series, the stand-in's own is told from the others by what its `value_at` answers.
 - A `Report` is plain data, so nothing holds of one that you've built or changed yourself, except
   that its methods read it rightly.
 
@@ -123,5 +125,4 @@ Of the rest:
   shapes, 2,000,000 items in 200,000 series in three, and a few items with gaps and excuses of each
   width from 1 to 2^60. Each has 20 s of CPU time, which catches work that grows with the square of
   the input, or with widths of millions, but not a slowdown of a few times.
-- That `audit_each` only asks each series' `value_at` about that same series' bounds.
 - The wording of a `RangeError`'s message.

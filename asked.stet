@@ -32,9 +32,18 @@ pub fn audit_asks_only_within_the_bounds(expected: Series<Int>, items: [Int]) {
   _ = expected.audit(items)
 }
 
-pub fn audit_each_asks_only_within_bounds(expected: Map<Int, Series<Int>>, items: [(Int, Int)]) {
+// The other series may have any `value_at`, so the one whose bounds allow the question has to be
+// one that gives the stand-in's answer.
+pub fn audit_each_asks_only_within_own_bounds(
+  expected: Map<Int, Series<Int>>,
+  items: [(Int, Int)],
+) {
   claim before watched_value_at(place) {
-    any _, series in expected { series.bounds is some(bounds) and bounds.has(place) }
+    any _, series in expected {
+      series.bounds is some(bounds)
+        and bounds.has(place)
+        and series.stepping.value_at(place) == watched_value_at(place)
+    }
   }
 
   _ = audit_each(expected, items)
