@@ -27,8 +27,8 @@
 - A stray that comes twice is two strays, and not a repeat.
 - An item whose `place_of` is `:after` or `:nowhere` is off the step, wherever it is. One that's
   `:at` a place outside the bounds is out of bounds, however it's spelled.
-- A range whose ends fall between the same two steps is accepted, and holds no values. That's the
-  only way to expect nothing, since bounds such as 1 to 0 are refused as backward.
+- A range whose ends fall between the same two steps, in either order, is the only way to expect
+  nothing, since bounds such as 1 to 0 are refused as backward.
 - A bound or an end of an excuse that's `:at` a place, but isn't the value there, has no place.
 - If neither end of a range has a place, the error is `:first_has_no_place`.
 - Every gap is wide enough for a wanted size of 0 or less.

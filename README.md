@@ -52,7 +52,7 @@ and the ends of the ranges that you give.
 ## Calls
 | Call | What it does |
 |-|-|
-| `Series(stepping, first, last)` | Expects every value from `first` to `last`, both included. It fails with a `RangeError` if they're backward or one has no place. |
+| `Series(stepping, first, last)` | Expects every value from `first` to `last`, both included. It fails with a `RangeError` if their places are backward or one has none. |
 | `expected.excuse(first, last)` | Lets those values be absent, and fails in the same way. Excuses may overlap, or reach outside the bounds. |
 | `expected.audit(items)` | Returns a report on items in any order. |
 | `audit_each(series_by_name, items)` | Audits `(name, value)` items. It returns `reports` by name, and the indexes of the items whose name is `unknown`. |
@@ -98,8 +98,9 @@ Of `audit_each`:
 
 Of the rest:
 - Bounds and excuses take in exactly the values between their ends. They're refused exactly when
-  they're backward or an end has no place, with the `RangeError` that says so. A refused excuse
-  excuses nothing.
+  their ends' places are backward or an end has no place, with the `RangeError` that says so. Two
+  ends between the same two steps, such as a Sunday and the Saturday before it, are accepted in
+  either order, and take in nothing. A refused excuse excuses nothing.
 - `Series(…)` and `excuse` only ask `value_at` about a place that one of their two ends is `:at`.
   `audit` only asks about places within the bounds, and `audit_each` only asks each series'
   `value_at` within that series' bounds.

@@ -64,7 +64,8 @@ fn Stepping.half_steps(self, value: Value) -> i128? {
 
 // The claims above are written in terms of these definitions, which are never compiled.
 
-// Whether both values have a place, and `first` isn't after `last`.
+// Whether both values have a place, and `first`'s isn't after `last`'s. Values have no order of
+// their own, so two that are between the same two steps are a range either way round.
 pub spec fn Stepping.is_range(self, first: Value, last: Value) -> Bool {
   @has_place(first) and @has_place(last) and match (@place_of(first), @place_of(last)) {
     (:after(low), :at(high)) => low < high

@@ -92,6 +92,15 @@ test "bounds that are backward or have no place are refused" {
   expect Series(rounded_multiples_of(5), 7, 20) fails :first_has_no_place
 }
 
+test "two ends between the same two steps take in nothing, in either order" {
+  (first, last) = each((6, 9), (9, 6))
+  expect Series(multiples_of(5), first, last).audit([]).stretches.is_empty()
+
+  var expected = Series(multiples_of(5), 0, 20)
+  expected.excuse(first, last)
+  expect ends(expected.audit([]).gaps()) == [(0, 20)]
+}
+
 test "a refusal's message says which end is at fault" {
   expect RangeError.all.map(error => "{error}") == [
     "the range's first value has no place in the series",
