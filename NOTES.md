@@ -7,6 +7,12 @@
   nothing but values that arrived.
 - **Is a gap "of a wanted size" exactly that size?** It is that size or larger, since otherwise no
   gap could be tighter than another.
+- **Should stepping functions that disagree be refused?** They aren't. If `place_of` only knows the
+  31st as a month's end, a report dated February 28 is both missing and a stray. Worse, with
+  February 28 as the last bound, February isn't expected at all, and its loss goes unreported.
+  The package could refuse an end that's `:after(n)` but equals `value_at(n)` or `value_at(n + 1)`.
+  That would ask `value_at` about places outside the bounds, against rule 9, and would still miss
+  other disagreements.
 
 ## Rules that must always hold
 1. Every value that I expect is counted exactly once, as present, excused or missing.

@@ -1,4 +1,4 @@
-import series { RangeError, Repeat, Series, Stray }
+import series { Place, RangeError, Repeat, Series, Stepping, Stray }
 import ./helpers { ends, integers, invoices, multiples_of, rounded_multiples_of }
 
 test "items in any order give unbroken stretches and gaps, out to the bounds" {
@@ -122,4 +122,27 @@ test "a long stretch is listed whole, whatever its status" {
   expect ends(report.excused()) == [(Int.min_value(), -1)]
   expect ends(report.present()) == [(0, 4999)]
   expect ends(report.gaps()) == [(5000, Int.max_value())]
+}
+
+// Reports that are due on the last day of each month, as (month, day). This `place_of` forgets that
+// February is short, so it doesn't undo `month_end`.
+fn day_31_place(date: (Int, Int)) -> Place {
+  if date.1 == 31 { :at(date.0) } else { :after(date.0 - 1) }
+}
+
+fn month_end(month: Int) -> (Int, Int) {
+  (month, if month == 2 { 28 } else { 31 })
+}
+
+test "a value that place_of doesn't recognize is both missing and a stray" {
+  stepping = Stepping { place_of: day_31_place, value_at: month_end }
+  report = Series(stepping, (1, 31), (3, 31)).audit([(1, 31), (2, 28), (3, 31)])
+  expect ends(report.gaps()) == [((2, 28), (2, 28))]
+  expect report.strays == [Stray { value: (2, 28), index: 1, reason: :off_step }]
+}
+
+test "a bound that place_of puts between two steps is taken on trust" {
+  stepping = Stepping { place_of: day_31_place, value_at: month_end }
+  report = Series(stepping, (1, 31), (2, 28)).audit([(1, 31)])
+  expect ends(report.stretches) == [((1, 31), (1, 31))] and report.is_clean()
 }
