@@ -86,8 +86,6 @@ Of one audit:
 - `first_gap` and `tightest_gap` find a gap whenever one is wide enough, and no such gap is earlier
   or smaller, respectively. A tie goes to the earlier gap.
 - There are at most two stretches for each item and excuse, plus one, however wide the gaps are.
-  Once the items and excuses are sorted, finding the stretches' places takes at most three steps for
-  each, plus one. Each of a report's methods takes work in proportion to the stretches, at most.
 
 Of `audit_each`:
 - There's a report for each expected series, in the order given, and for no other. It's the report
@@ -124,9 +122,9 @@ Of the rest:
   that its methods read it rightly.
 
 ## What's only tested
-- The running time of a whole call, which also sorts and groups the items, finds the repeats and
-  calls your stepping functions. The scripts in test/ audit a million items and excuses in five
-  shapes, 2,000,000 items in 200,000 series in three, and a few items with gaps and excuses of each
-  width from 1 to 2^60. Each has 20 s of CPU time, which catches work that grows with the square of
-  the input, or with widths of millions, but not a slowdown of a few times.
+- The running time. The scripts in test/ audit a million items and excuses in six shapes, call each
+  of a report's methods on two million stretches, audit 2,000,000 items in 200,000 series in three
+  shapes, and try gaps and excuses of every power of two up to 2^60. Each has 20 s of CPU time,
+  which catches work that grows with the square of the input, or with widths of millions, but not a
+  slowdown of a few times.
 - The wording of a `RangeError`'s message.

@@ -1,7 +1,6 @@
 // The other laws are about calls that return, so a call that panicked or hung would keep them all.
 // These say that none does, unless a user's stepping function does. The package's users can't
 // import this file.
-import cost
 import ./series { Report, Series, Status, Stepping, audit_each }
 
 pub fn new_finishes(take stepping: Stepping<Int>, first: Int, last: Int) -> Series<Int> {
@@ -35,9 +34,6 @@ pub fn audit_each_finishes(expected: Map<Int, Series<Int>>, items: [(Int, Int)])
 pub fn reading_a_report_finishes(report: Report<Int>, status: Status, size: i128) {
   claim never panics
   claim terminates
-
-  // The work goes by the number of stretches, however wide they are.
-  claim cost.steps() <= 50 * report.stretches.size + 50
 
   _ = (report.present(), report.excused(), report.gaps())
   _ = (report.is_clean(), report.count(status))

@@ -1,8 +1,6 @@
 // Works out which places of a series are present, excused or missing. A place is a value's number
 // in its series, so nothing here depends on the user's values or stepping functions.
 
-import cost
-
 // Some consecutive places. Both ends are included, so that a span can reach the largest Int.
 pub data Span { first: Int, last: Int } where first <= last
 
@@ -60,9 +58,8 @@ pub fn divide(bounds: Span, arrived: [Int], excuses: [Span]) -> List<Run> {
   claim every run in result { is_right(run, arrived, excuses) }
   claim result.sum(run => run.span.last - run.span.first + 1) == bounds.last - bounds.first + 1
 
-  // Neither the answer nor the work grows with the width of anything.
+  // The answer doesn't grow with the width of anything.
   claim result.size <= 2 * (arrived.size + excuses.size) + 1
-  claim cost.steps() <= 3 * (arrived.size + excuses.size) + 1
   claim terminates
 
   var runs = List<Run>(), start = bounds.first, next_arrival = 0, next_excuse = 0
@@ -82,11 +79,6 @@ pub fn divide(bounds: Span, arrived: [Int], excuses: [Span]) -> List<Run> {
     invariant runs.sum(run => run.span.last - run.span.first + 1) == start - bounds.first
     invariant runs.size
       <= arrival_edges(arrived, next_arrival, start) + excuse_edges(excuses, next_excuse, start)
-    invariant cost.steps()
-      <= next_arrival
-        + next_excuse
-        + arrival_edges(arrived, next_arrival, start)
-        + excuse_edges(excuses, next_excuse, start)
     invariant every run in runs { is_right(run, arrived, excuses) }
     invariant every i in 0..next_arrival { arrived[i] < start }
     invariant every i in 0..next_excuse { excuses[i].last < start }

@@ -59,6 +59,21 @@ fn only_strays() -> Bool {
   report.strays.size == count and report.gaps().size == 1
 }
 
+// The only gap comes after two million other stretches, so no method of the report can stop early.
+fn one_late_gap() -> Bool {
+  var expected = Series(integers(), 0, 2 * count)
+  expected.excuse(0, 2 * count - 1)
+
+  report = expected.audit(List.filled_by(count, index => 2 * shuffled(index)))
+  report.present().size == count
+    and report.excused().size == count
+    and report.gaps().size == 1
+    and report.count(:missing) == 1
+    and not report.is_clean()
+    and report.first_gap(1)?.first == 2 * count
+    and report.tightest_gap(1)?.first == 2 * count
+}
+
 fn main() -> u8 {
   results = [
     passes("items and excuses far apart", far_apart),
@@ -66,6 +81,7 @@ fn main() -> u8 {
     passes("one value a million times", one_value),
     passes("each value twice", each_value_twice),
     passes("only strays", only_strays),
+    passes("one gap after all the other stretches", one_late_gap),
   ]
 
   if results.has(false) { 1 } else { 0 }
