@@ -1,18 +1,7 @@
 # Notes
 
 ## Open questions about the spec
-- **An item arrives for an excused value. Is that value present or excused?** It can only be counted
-  once. It is present: an excuse says that a value needn't come, not that it mustn't.
-- **Does an excused value break an unbroken stretch?** It does. A stretch of present values holds
-  nothing but values that arrived.
-- **Is a gap "of a wanted size" exactly that size?** It is that size or larger, since otherwise no
-  gap could be tighter than another.
-- **Should stepping functions that disagree be refused?** They aren't. If `place_of` only knows the
-  31st as a month's end, a report dated February 28 is both missing and a stray. Worse, with
-  February 28 as the last bound, February isn't expected at all, and its loss goes unreported.
-  The package could refuse an end that's `:after(n)` but equals `value_at(n)` or `value_at(n + 1)`.
-  That would ask `value_at` about places outside the bounds, against rule 9, and would still miss
-  other disagreements.
+None.
 
 ## Rules that must always hold
 1. Every value that I expect is counted exactly once, as present, excused or missing.
@@ -22,14 +11,36 @@
 4. None of my items goes unnoticed. Each one makes its value present or is reported as a stray, and
    a value that came more than once is reported once, with all of its items.
 5. If a gap of the size that I want exists, I get one, and none is earlier (or tighter).
-6. The work depends on how many items and excuses I give, however wide the gaps are. With
-   several series, each one adds only its own work, however many items the others have.
-7. A report is clean exactly when nothing is lost, repeated or stray.
-8. All of these hold for each series among mixed items, and an item that names no series is reported.
+6. The work depends on how many items and excuses I give, about as sorting them would, however wide
+   the gaps and excuses are and however the excuses overlap. With several series, each one adds only
+   its own work, however many items the others have.
+7. A report is clean exactly when nothing is lost, repeated or stray, and no voided value came.
+8. All of these rules hold for each series among mixed items, and an item that names no series is
+   reported.
 9. My `value_at` is only asked about places within the bounds, and the ends of my ranges.
 10. No call crashes or hangs, unless my own stepping functions do.
+11. Every excused value is in exactly one explanation, with the kind and reason that govern it, and
+    no other value is in any. So the totals add up to the count of excused values.
+12. An expected value that I voided and that arrives is always a breach, whatever other excuses I
+    give, and nothing else is.
 
 ## Other rules
+- An excused value that arrives is present, even if it was voided. A voided one that stays away is
+  excused.
+- An excused value breaks an unbroken stretch. A change of kind or reason doesn't split a stretch.
+- A gap of a wanted size is that size or larger.
+- Stepping functions that disagree aren't refused, and README.md has to give that limit.
+- An excuse is plain or a void. Its reason is any text, compared exactly, and is empty if none is
+  given.
+- Accepted excuses are numbered from 0 in the order given, both kinds together, even if they take in
+  nothing. A refused one gets no number.
+- Of the excuses that cover a value, a void outranks a plain one, and within a kind the last wins.
+- Consecutive excused values with the same kind and reason are one explanation.
+- There's one total for each reason in the explanations, whatever its kind, in the order that they
+  first appear there. A reason that governs no excused value has no total.
+- A breach is listed once, with all of its items and the void that governs it. A stray is never one.
+- A plain excuse is idle if it covers no absent expected value, and a void if it covers no expected
+  value. Being outranked doesn't make one idle, and an idle one doesn't spoil a clean report.
 - A stray that comes twice is two strays, and not a repeat.
 - An item whose `place_of` is `:after` or `:nowhere` is off the step, wherever it is. One that's
   `:at` a place outside the bounds is out of bounds, however it's spelled.
