@@ -52,24 +52,20 @@ fn Series.sort_out(self, items: [Value]) -> (List<Arrival>, List<Stray<Value>>) 
   (arrivals, strays)
 }
 
-fn Series.stretches(self, arrived: [Int]) -> List<Stretch<Value>> {
+fn Series.stretches(self, arrived: [Int], excuses: [Span]) -> List<Stretch<Value>> {
   proved require arrived.sorted((a, b) => a < b)
+  proved require excuses.sorted((a, b) => a.first < b.first)
   claim @is_covered_by(result)
   claim result.sum(stretch => width(stretch)) == @expected_count()
   claim every stretch in result { @names_its_ends(stretch) }
-  claim result.size <= 2 * (arrived.size + @excuses.size) + 1
+  claim result.size <= 2 * (arrived.size + excuses.size) + 1
   claim every stretch in result {
     every place in stretch.places.first..=stretch.places.last {
-      stretch.status == places.status_at(place, arrived, @excuses)
+      stretch.status == places.status_at(place, arrived, excuses)
     }
   }
 
   bounds = @bounds else return []
-  excuses = @excuses.sorted_by(span => span.first)
-  prove every place: Int {
-    places.is_excused(place, excuses) == places.is_excused(place, @excuses)
-  }
-
   places.divide(bounds, arrived, excuses).map(run => Stretch {
     status: run.status,
     first: @stepping.value_at(run.span.first),

@@ -11,6 +11,9 @@ pub fn Span.has(self, place: Int) -> Bool {
   @first <= place <= @last
 }
 
+// Whether the two spans have a place in common.
+pub fn Span.meets(self, other: Span) -> Bool { @first <= other.last and other.first <= @last }
+
 // The widest span has 2^64 places, which an Int can't count.
 pub fn Span.size(self) -> i128 { i128(@last) - @first + 1 }
 

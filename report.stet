@@ -20,6 +20,9 @@ pub data Stray<Value> { value: Value, index: Size, reason: StrayReason }
 // An expected value that came more than once. The indexes are those of all its items, in order.
 pub data Repeat<Value> { value: Value, indexes: List<Size> }
 
+// A plain excuse that covers no absent expected value, or a void that covers no expected value.
+pub data IdleExcuse { number: Size, kind: ExcuseKind, reason: Text }
+
 pub data Report<Value: Owned + Copy> {
   // Every expected value is in exactly one of these. They're in the order of the series.
   stretches: List<Stretch<Value>>,
@@ -27,6 +30,8 @@ pub data Report<Value: Owned + Copy> {
   repeats: List<Repeat<Value>>,
   // In the order of the items.
   strays: List<Stray<Value>>,
+  // In the order that they were given.
+  idle_excuses: List<IdleExcuse> = [],
 }
 
 // The unbroken stretches of values that arrived.

@@ -3,7 +3,7 @@
 
 pub module
 
-part arrivals, definitions, report, several, stepping
+part arrivals, definitions, excuses, report, several, stepping
 
 // No item, bound or excuse may crash an audit, even at the ends of Int.
 must only panic explicitly
@@ -18,7 +18,9 @@ pub type Series<Value: Owned + Copy + Equal> {
   pub readonly stepping: Stepping<Value>,
   // The places of the expected values, or none if both bounds fall between the same two steps.
   pub readonly bounds: Span?,
-  // The places of each excuse, in the order that they were given.
+  // Every accepted excuse, in the order given, so that its position is its number.
+  pub readonly ledger: List<Excuse> = [],
+  // Just the places of those that take anything in. Programs older than the ledger may read this.
   pub readonly excuses: List<Span> = [],
 }
 
@@ -38,7 +40,7 @@ pub fn Series.new(take stepping: Stepping<Value>, first: Value, last: Value) -> 
 
 // Lets the values from `first` to `last` be absent. Either may fall between two steps. Excuses may
 // overlap, and may reach outside the bounds.
-pub fn Series.excuse(edit self, first: Value, last: Value) fails RangeError {
+pub fn Series.excuse(edit self, first: Value, last: Value, reason: Str = "") fails RangeError {
   claim succeeds == @stepping.is_range(first, last)
   claim if fails error { error == @stepping.why_refused(first, last) }
   claim every place: Int {
@@ -52,7 +54,12 @@ pub fn Series.excuse(edit self, first: Value, last: Value) fails RangeError {
   // However wide an excuse is, it adds no more to an audit's work than a narrow one.
   claim @excuses.size <= (old @excuses).size + 1
 
-  if @stepping.span_between(first, last) is some(span) { @excuses.push(span) }
+  @add_excuse(:plain, first, last, reason)
+}
+
+// Excuses the values from `first` to `last`, as `excuse` does, and says that they mustn't come.
+pub fn Series.void(edit self, first: Value, last: Value, reason: Str = "") fails RangeError {
+  @add_excuse(:void, first, last, reason)
 }
 
 // Compares the items, which may be in any order, with what's expected.
@@ -88,5 +95,12 @@ pub fn Series.audit(self, items: [Value]) -> Report<Value> {
     arrived.has(place) == any value in items { @is_value_at(place, value) }
   }
 
-  Report { stretches: @stretches(arrived), repeats: find_repeats(items, arrivals), strays }
+  covers = sorted_covers(@ledger)
+  stretches = @stretches(arrived, covers.map(cover => cover.span))
+  Report {
+    repeats: find_repeats(items, arrivals),
+    strays,
+    idle_excuses: @idle_excuses(covers, stretches),
+    stretches,
+  }
 }

@@ -1,5 +1,5 @@
 // Compares the package with a model that visits every expected value, and knows nothing of places.
-import series { Repeat, Series, Status, Stray, Stretch }
+import series { ExcuseKind, IdleExcuse, Repeat, Series, Status, Stray, Stretch }
 import ./helpers { integers, multiples_of }
 
 // With so few numbers, items and excuses often meet.
@@ -7,7 +7,14 @@ type Number = Int where -12 <= it <= 12
 type Step = Int where 1 <= it <= 3
 type Range = (Number, Number)
 
-data Model { step: Step, bounds: Range, excuses: List<Range>, items: List<Int> }
+table Reason | wording: Str {
+  unstated   | ""
+  strike     | "strike"
+  flood      | "flood"
+}
+
+data ModelExcuse { range: Range, kind: ExcuseKind = :plain, reason: Reason = :unstated }
+data Model { step: Step, bounds: Range, excuses: List<ModelExcuse>, items: List<Int> }
 data ModelStretch { status: Status, first: Int, last: Int, size: i128 }
 
 fn covers(range: Range, value: Int) -> Bool { range.0 <= value <= range.1 }
@@ -18,7 +25,7 @@ fn Model.values(self) -> List<Int> {
 
 fn Model.status(self, value: Int) -> Status {
   if @items.has(value) { return :present }
-  if @excuses.any(range => covers(range, value)) { :excused } else { :missing }
+  if @excuses.any(excuse => covers(excuse.range, value)) { :excused } else { :missing }
 }
 
 fn Model.stretches(self) -> List<ModelStretch> {
@@ -58,6 +65,23 @@ fn Model.strays(self) -> List<Stray<Int>> {
   strays
 }
 
+fn Model.idle_excuses(self) -> List<IdleExcuse> {
+  var idle = List<IdleExcuse>()
+  for number, excuse in @excuses {
+    covered = @values().filter(value => covers(excuse.range, value))
+    is_idle = match excuse.kind {
+      :plain => covered.all(value => @items.has(value))
+      :void => covered.is_empty()
+    }
+
+    if is_idle {
+      idle.push(IdleExcuse { number, kind: excuse.kind, reason: excuse.reason.wording })
+    }
+  }
+
+  idle
+}
+
 fn Model.is_clean(self) -> Bool {
   @items.all(item => @values().has(item) and @items.count(other => other == item) == 1)
     and @values().all(value => @status(value) != :missing)
@@ -76,9 +100,18 @@ fn modeled(stretch: Stretch<Int>) -> ModelStretch {
   }
 }
 
+fn give(edit expected: Series<Int>, excuse: ModelExcuse, offset: Int = 0) {
+  (first, last) = excuse.range
+  match (excuse.kind, excuse.reason) {
+    (:plain, :unstated) => expected.excuse(offset + first, offset + last)
+    (:plain, reason) => expected.excuse(offset + first, offset + last, reason.wording)
+    (:void, reason) => expected.void(offset + first, offset + last, reason.wording)
+  }
+}
+
 fn check_against(model: Model) {
   var expected = Series(multiples_of(model.step), model.bounds.0, model.bounds.1)
-  for (first, last) in model.excuses { expected.excuse(first, last) }
+  for excuse in model.excuses { give(edit expected, excuse) }
   report = expected.audit(model.items)
 
   stretches = model.stretches()
@@ -88,6 +121,7 @@ fn check_against(model: Model) {
   expect report.gaps().map(modeled) == stretches.filter(stretch => stretch.status == :missing)
   expect report.repeats == model.repeats()
   expect report.strays == model.strays()
+  expect report.idle_excuses == model.idle_excuses()
   expect report.is_clean() == model.is_clean()
   for status in Status.all {
     expect report.count(status) == model.values().count(value => model.status(value) == status)
@@ -109,7 +143,21 @@ test "an audit agrees with the model" (
   check_against(Model {
     step,
     bounds: forward(bounds),
-    excuses: excuses.map(forward),
+    excuses: excuses.map(range => ModelExcuse { range: forward(range) }),
+    items: items.map(item => Int(item)),
+  })
+}
+
+test "an audit with reasons and voids agrees with the model" (
+  step: Step,
+  bounds: Range,
+  excuses: [ModelExcuse],
+  items: [Number],
+) {
+  check_against(Model {
+    step,
+    bounds: forward(bounds),
+    excuses: excuses.map(excuse => ModelExcuse { ..excuse, range: forward(excuse.range) }),
     items: items.map(item => Int(item)),
   })
 }
@@ -124,29 +172,31 @@ test "every set of items and pair of excuses, over five values, agrees with the 
     items = [5, 4, 3, 2, 1].filter(item => ((set >> (item - 1)) & 1) == 1)
     for a in ranges {
       for b in ranges {
-        check_against(Model { step: 1, bounds: (1, 5), excuses: [a, b], items })
+        excuses = [a, b].map(range => ModelExcuse { range })
+        check_against(Model { step: 1, bounds: (1, 5), excuses, items })
       }
     }
   }
 }
 
 test "a series at either end of Int has the same shape as one near 0" (
-  excuses: [Range],
+  excuses: [ModelExcuse],
   items: [Number],
 ) {
   model = Model {
     step: 1,
     bounds: (-12, 12),
-    excuses: excuses.map(forward),
+    excuses: excuses.map(excuse => ModelExcuse { ..excuse, range: forward(excuse.range) }),
     items: items.map(item => Int(item)),
   }
 
   for offset in [Int.min_value() + 12, Int.max_value() - 12] {
     var expected = Series(integers(), offset - 12, offset + 12)
-    for (first, last) in model.excuses { expected.excuse(offset + first, offset + last) }
+    for excuse in model.excuses { give(edit expected, excuse, offset) }
 
     report = expected.audit(items.map(item => offset + item))
     expect report.stretches.map(stretch => (stretch.status, stretch.last - offset))
       == model.stretches().map(stretch => (stretch.status, stretch.last))
+    expect report.idle_excuses == model.idle_excuses()
   }
 }
