@@ -20,6 +20,10 @@ pub data Stray<Value> { value: Value, index: Size, reason: StrayReason }
 // An expected value that came more than once. The indexes are those of all its items, in order.
 pub data Repeat<Value> { value: Value, indexes: List<Size> }
 
+// An expected value that came though it was voided. The indexes are those of all its items, in
+// order. The number and the reason are those of the void that governs it.
+pub data Breach<Value> { value: Value, indexes: List<Size>, number: Size, reason: Text }
+
 // A plain excuse that covers no absent expected value, or a void that covers no expected value.
 pub data IdleExcuse { number: Size, kind: ExcuseKind, reason: Text }
 
@@ -30,6 +34,8 @@ pub data Report<Value: Owned + Copy> {
   repeats: List<Repeat<Value>>,
   // In the order of the items.
   strays: List<Stray<Value>>,
+  // In the order of the series.
+  breaches: List<Breach<Value>> = [],
   // In the order that they were given.
   idle_excuses: List<IdleExcuse> = [],
 }
@@ -59,13 +65,15 @@ fn Report.with_status(self, status: Status) -> List<Stretch<Value>> {
   @stretches.filter(stretch => stretch.status == status)
 }
 
-// Whether nothing is missing, repeated or stray.
+// Whether nothing is missing, repeated or stray, and no voided value came.
 pub fn Report.is_clean(self) -> Bool {
-  claim result == (@gaps().size == 0 and @repeats.size == 0 and @strays.size == 0)
+  claim result
+    == (@gaps().size == 0 and @repeats.size == 0 and @strays.size == 0 and @breaches.size == 0)
 
   @stretches.all(stretch => stretch.status != :missing)
     and @repeats.is_empty()
     and @strays.is_empty()
+    and @breaches.is_empty()
 }
 
 // The number of expected values that have this status.

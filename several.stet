@@ -97,10 +97,15 @@ fn Report.renumber(edit self, indexes: [Size]) {
     every index in repeat.indexes { index < indexes.size }
   }
 
+  proved require every breach in @breaches {
+    every index in breach.indexes { index < indexes.size }
+  }
+
   claim @is_renumbered(old self, indexes)
 
   for edit stray in @strays { stray.index = indexes[stray.index] }
   for edit repeat in @repeats { repeat.indexes = repeat.indexes.map(index => indexes[index]) }
+  for edit breach in @breaches { breach.indexes = breach.indexes.map(index => indexes[index]) }
 }
 
 // The claims above are written in terms of these definitions, which are never compiled.

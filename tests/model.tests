@@ -1,5 +1,5 @@
 // Compares the package with a model that visits every expected value, and knows nothing of places.
-import series { ExcuseKind, IdleExcuse, Repeat, Series, Status, Stray, Stretch }
+import series { Breach, ExcuseKind, IdleExcuse, Repeat, Series, Status, Stray, Stretch }
 import ./helpers { integers, multiples_of }
 
 // With so few numbers, items and excuses often meet.
@@ -38,14 +38,19 @@ fn Model.stretches(self) -> List<ModelStretch> {
   })
 }
 
+fn Model.indexes_of(self, value: Int) -> List<Size> {
+  var indexes = List<Size>()
+  for index, item in @items {
+    if item == value { indexes.push(index) }
+  }
+
+  indexes
+}
+
 fn Model.repeats(self) -> List<Repeat<Int>> {
   var repeats = List<Repeat<Int>>()
   for value in @values() {
-    var indexes = List<Size>()
-    for index, item in @items {
-      if item == value { indexes.push(index) }
-    }
-
+    indexes = @indexes_of(value)
     if indexes.size > 1 { repeats.push(Repeat { value, indexes }) }
   }
 
@@ -63,6 +68,24 @@ fn Model.strays(self) -> List<Stray<Int>> {
   }
 
   strays
+}
+
+// The number of the last void that covers the value, or else of the last plain excuse that does.
+fn Model.governor(self, value: Int) -> Int? {
+  @excuses.find_last_where(excuse => excuse.kind == :void and covers(excuse.range, value))
+    else @excuses.find_last_where(excuse => covers(excuse.range, value))
+}
+
+fn Model.breaches(self) -> List<Breach<Int>> {
+  var breaches = List<Breach<Int>>()
+  for value in @values() {
+    if @items.has(value) and @governor(value) is some(number) and @excuses[number].kind == :void {
+      reason = @excuses[number].reason.wording
+      breaches.push(Breach { value, indexes: @indexes_of(value), number, reason })
+    }
+  }
+
+  breaches
 }
 
 fn Model.idle_excuses(self) -> List<IdleExcuse> {
@@ -85,6 +108,7 @@ fn Model.idle_excuses(self) -> List<IdleExcuse> {
 fn Model.is_clean(self) -> Bool {
   @items.all(item => @values().has(item) and @items.count(other => other == item) == 1)
     and @values().all(value => @status(value) != :missing)
+    and @breaches().is_empty()
 }
 
 fn forward(range: Range) -> Range {
@@ -121,6 +145,7 @@ fn check_against(model: Model) {
   expect report.gaps().map(modeled) == stretches.filter(stretch => stretch.status == :missing)
   expect report.repeats == model.repeats()
   expect report.strays == model.strays()
+  expect report.breaches == model.breaches()
   expect report.idle_excuses == model.idle_excuses()
   expect report.is_clean() == model.is_clean()
   for status in Status.all {
@@ -179,6 +204,27 @@ test "every set of items and pair of excuses, over five values, agrees with the 
   }
 }
 
+test "every three excuses of either kind, over three values, agree with the model" {
+  var choices = List<ModelExcuse>()
+  for first in 1..=3 {
+    for last in first..=3 {
+      for kind in ExcuseKind.all {
+        choices.push(ModelExcuse { range: (first, last), kind })
+        choices.push(ModelExcuse { range: (first, last), kind, reason: :strike })
+      }
+    }
+  }
+
+  items: List<Int> = each([], [2], [3, 1, 3])
+  for a in choices {
+    for b in choices {
+      for c in choices {
+        check_against(Model { step: 1, bounds: (1, 3), excuses: [a, b, c], items })
+      }
+    }
+  }
+}
+
 test "a series at either end of Int has the same shape as one near 0" (
   excuses: [ModelExcuse],
   items: [Number],
@@ -197,6 +243,8 @@ test "a series at either end of Int has the same shape as one near 0" (
     report = expected.audit(items.map(item => offset + item))
     expect report.stretches.map(stretch => (stretch.status, stretch.last - offset))
       == model.stretches().map(stretch => (stretch.status, stretch.last))
+    expect report.breaches.map(breach => Breach { ..breach, value: breach.value - offset })
+      == model.breaches()
     expect report.idle_excuses == model.idle_excuses()
   }
 }
