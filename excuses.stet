@@ -8,7 +8,7 @@ pub type ExcuseKind = plain | void
 // An excuse that was accepted. It has no places if both ends fall between the same two steps.
 pub data Excuse { kind: ExcuseKind, reason: Text, places: Span? }
 
-// The places that the excuse with this number takes in.
+// Consecutive places, and the number of an excuse for them.
 type Cover { span: Span, number: Size }
 
 fn Series.add_excuse(edit self, kind: ExcuseKind, first: Value, last: Value, reason: Str)

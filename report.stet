@@ -20,6 +20,25 @@ pub data Stray<Value> { value: Value, index: Size, reason: StrayReason }
 // An expected value that came more than once. The indexes are those of all its items, in order.
 pub data Repeat<Value> { value: Value, indexes: List<Size> }
 
+// Consecutive excused values that are governed by the same kind and reason. Both ends are included.
+pub data Explanation<Value> {
+  kind: ExcuseKind,
+  reason: Text,
+  first: Value,
+  last: Value,
+  places: Span,
+}
+
+// The number of values that are explained.
+pub fn Explanation.size(self) -> i128 {
+  claim result == @places.last - @places.first + 1
+
+  @places.size()
+}
+
+// How many excused values have this reason, of either kind.
+pub data Total { reason: Text, count: i128 }
+
 // An expected value that came though it was voided. The indexes are those of all its items, in
 // order. The number and the reason are those of the void that governs it.
 pub data Breach<Value> { value: Value, indexes: List<Size>, number: Size, reason: Text }
@@ -34,6 +53,10 @@ pub data Report<Value: Owned + Copy> {
   repeats: List<Repeat<Value>>,
   // In the order of the items.
   strays: List<Stray<Value>>,
+  // Every excused value is in exactly one of these. They're in the order of the series.
+  explanations: List<Explanation<Value>> = [],
+  // In the order that the reasons first appear in the explanations.
+  totals: List<Total> = [],
   // In the order of the series.
   breaches: List<Breach<Value>> = [],
   // In the order that they were given.

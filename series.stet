@@ -3,7 +3,7 @@
 
 pub module
 
-part arrivals, breaches, definitions, excuses, reigns, report, several, stepping
+part arrivals, breaches, definitions, excuses, explanations, reigns, report, several, stepping
 
 // No item, bound or excuse may crash an audit, even at the ends of Int.
 must only panic explicitly
@@ -98,11 +98,14 @@ pub fn Series.audit(self, items: [Value]) -> Report<Value> {
   covers = sorted_covers(@ledger)
   stretches = @stretches(arrived, covers.map(cover => cover.span))
   reigns = if @bounds is some(bounds) { find_reigns(bounds, @ledger, covers) } else { [] }
+  explanations = @explain(reigns, stretches)
   Report {
     repeats: find_repeats(items, arrivals),
     strays,
     breaches: find_breaches(@ledger, reigns, items, arrivals),
     idle_excuses: @idle_excuses(covers, stretches),
+    totals: add_up(explanations),
     stretches,
+    explanations,
   }
 }

@@ -17,7 +17,7 @@ fn strict_value_at(place: Int, bounds: Range, ends: [Int]) -> Int {
 }
 
 // Returns none if the bounds are refused.
-fn strict_series(bounds: Range, excuses: [Range]) -> Series<Int>? {
+fn strict_series(bounds: Range, excuses: [Range], has_voids: Bool) -> Series<Int>? {
   var ends: List<Int> = [bounds.0, bounds.1]
   for (first, last) in excuses { ends.append([first, last]) }
 
@@ -25,6 +25,9 @@ fn strict_series(bounds: Range, excuses: [Range]) -> Series<Int>? {
   var expected = Series(stepping, bounds.0, bounds.1) catch _ { return none }
   for (first, last) in excuses {
     expected.excuse(first, last) catch _ {}  // A refusal has to keep the promise too.
+    if has_voids {
+      expected.void(first, last, "from {first}") catch _ {}
+    }
   }
 
   expected
@@ -33,9 +36,10 @@ fn strict_series(bounds: Range, excuses: [Range]) -> Series<Int>? {
 test "value_at is only asked about its own series' bounds, and the ends of its ranges" (
   drawn: [(Range, List<Range>)],
 ) {
+  has_voids = each(false, true)
   var expected = Map<Int, Series<Int>>(), items = List<(Int, Int)>()
   for name, (bounds, excuses) in drawn {
-    if strict_series(bounds, excuses) is some(series) { expected[name] = series }
+    if strict_series(bounds, excuses, has_voids) is some(series) { expected[name] = series }
     for number in -24..=24 { items.push((name, number)) }
   }
 

@@ -1,5 +1,5 @@
 // The steppings and shorthands that the tests share.
-import series { Place, Stepping, Stretch }
+import series { ExcuseKind, Place, Report, Stepping, Stretch }
 
 fn at(number: Int) -> Place { :at(number) }
 fn itself(place: Int) -> Int { place }
@@ -34,4 +34,12 @@ pub fn invoices() -> Stepping<Text> { Stepping { place_of: invoice_place, value_
 
 pub fn ends<Value: Owned + Copy>(stretches: [Stretch<Value>]) -> List<(Value, Value)> {
   stretches.map(stretch => (stretch.first, stretch.last))
+}
+
+pub fn explained(report: Report<Int>) -> List<(Int, Int, ExcuseKind, Text)> {
+  report.explanations.map(run => (run.first, run.last, run.kind, run.reason))
+}
+
+pub fn totals(report: Report<Int>) -> List<(Text, i128)> {
+  report.totals.map(total => (total.reason, total.count))
 }

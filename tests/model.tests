@@ -1,5 +1,7 @@
 // Compares the package with a model that visits every expected value, and knows nothing of places.
-import series { Breach, ExcuseKind, IdleExcuse, Repeat, Series, Status, Stray, Stretch }
+import series {
+  Breach, ExcuseKind, Explanation, IdleExcuse, Repeat, Series, Span, Status, Stray, Stretch, Total,
+}
 import ./helpers { integers, multiples_of }
 
 // With so few numbers, items and excuses often meet.
@@ -76,6 +78,38 @@ fn Model.governor(self, value: Int) -> Int? {
     else @excuses.find_last_where(excuse => covers(excuse.range, value))
 }
 
+// The kind and the reason that govern the value, if it's excused.
+fn Model.why(self, value: Int) -> (ExcuseKind, Reason)? {
+  if @items.has(value) { return none }
+  excuse = @excuses[try @governor(value)]
+  (excuse.kind, excuse.reason)
+}
+
+fn Model.explanations(self) -> List<Explanation<Int>> {
+  values = @values()
+  var explanations = List<Explanation<Int>>()
+  for same in values.chunks_by(value => @why(value)) {
+    (first, last) = (same[0], same[same.size - 1])
+    if @why(first) is some((kind, reason)) {
+      places = Span { first: first / @step, last: last / @step }
+      explanations.push(Explanation { kind, reason: reason.wording, first, last, places })
+    }
+  }
+
+  explanations
+}
+
+fn Model.totals(self) -> List<Total> {
+  reasons = @values().filter_map(value => @why(value)).map(why => why.1)
+  var totals = List<Total>()
+  for reason in reasons {
+    count = reasons.count(other => other == reason)
+    totals.push_unique(Total { reason: reason.wording, count })
+  }
+
+  totals
+}
+
 fn Model.breaches(self) -> List<Breach<Int>> {
   var breaches = List<Breach<Int>>()
   for value in @values() {
@@ -145,6 +179,8 @@ fn check_against(model: Model) {
   expect report.gaps().map(modeled) == stretches.filter(stretch => stretch.status == :missing)
   expect report.repeats == model.repeats()
   expect report.strays == model.strays()
+  expect report.explanations == model.explanations()
+  expect report.totals == model.totals()
   expect report.breaches == model.breaches()
   expect report.idle_excuses == model.idle_excuses()
   expect report.is_clean() == model.is_clean()
@@ -243,6 +279,8 @@ test "a series at either end of Int has the same shape as one near 0" (
     report = expected.audit(items.map(item => offset + item))
     expect report.stretches.map(stretch => (stretch.status, stretch.last - offset))
       == model.stretches().map(stretch => (stretch.status, stretch.last))
+    expect report.explanations.map(run => (run.kind, run.reason, run.last - offset))
+      == model.explanations().map(run => (run.kind, run.reason, run.last))
     expect report.breaches.map(breach => Breach { ..breach, value: breach.value - offset })
       == model.breaches()
     expect report.idle_excuses == model.idle_excuses()
