@@ -8,6 +8,9 @@ pub type ExcuseKind = plain | void
 // An excuse that was accepted. It has no places if both ends fall between the same two steps.
 pub data Excuse { kind: ExcuseKind, reason: Text, places: Span? }
 
+// Whether the excuse is plain, and has no reason.
+fn is_bare(excuse: Excuse) -> Bool { excuse.kind == :plain and excuse.reason == "" }
+
 // Consecutive places, and the number of an excuse for them.
 type Cover { span: Span, number: Size }
 

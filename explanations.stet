@@ -18,6 +18,25 @@ fn Series.explain(self, reigns: [Reign], stretches: [Stretch<Value>]) -> List<Ex
   })
 }
 
+// Gives what `explain` would if every excuse is bare.
+fn explain_bare<Value: Owned + Copy>(stretches: [Stretch<Value>]) -> List<Explanation<Value>> {
+  var explanations = List<Explanation<Value>>()
+  explanations.reserve(stretches.count(stretch => stretch.status == :excused))
+  for stretch in stretches {
+    if stretch.status == :excused {
+      explanations.push(Explanation {
+        kind: :plain,
+        reason: "",
+        first: stretch.first,
+        last: stretch.last,
+        places: stretch.places,
+      })
+    }
+  }
+
+  explanations
+}
+
 // Adds the runs of one excused stretch. Each has the number of its first place's governor.
 fn add_runs(edit runs: List<Cover>, ledger: [Excuse], reigns: [Reign], excused: Span) {
   var start = excused.first

@@ -97,15 +97,23 @@ pub fn Series.audit(self, items: [Value]) -> Report<Value> {
 
   covers = sorted_covers(@ledger)
   stretches = @stretches(arrived, covers.map(cover => cover.span))
-  reigns = if @bounds is some(bounds) { find_reigns(bounds, @ledger, covers) } else { [] }
-  explanations = @explain(reigns, stretches)
+
+  // Ranking the excuses can take several times as long as the rest, so it's only done if it
+  // matters.
+  (explanations, breaches) = if @bounds is some(bounds) and not @ledger.all(is_bare) {
+    reigns = find_reigns(bounds, @ledger, covers)
+    (@explain(reigns, stretches), find_breaches(@ledger, reigns, items, arrivals))
+  } else {
+    (explain_bare(stretches), List<Breach<Value>>())
+  }
+
   Report {
     repeats: find_repeats(items, arrivals),
     strays,
-    breaches: find_breaches(@ledger, reigns, items, arrivals),
     idle_excuses: @idle_excuses(covers, stretches),
     totals: add_up(explanations),
     stretches,
     explanations,
+    breaches,
   }
 }
