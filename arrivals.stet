@@ -52,20 +52,33 @@ fn Series.sort_out(self, items: [Value]) -> (List<Arrival>, List<Stray<Value>>) 
   (arrivals, strays)
 }
 
-fn Series.stretches(self, arrived: [Int], excuses: [Span]) -> List<Stretch<Value>> {
+fn Series.stretches(self, arrived: [Int], covers: [Cover]) -> List<Stretch<Value>> {
   proved require arrived.sorted((a, b) => a < b)
-  proved require excuses.sorted((a, b) => a.first < b.first)
-  claim @is_covered_by(result)
+  proved require are_covers_of(@ledger, covers) and covers.size == @excuses.size
+  claim @is_covered_by(result) and are_ascending(result)
+  claim every stretch in result {
+    @bounds is some(bounds) and is_within(stretch.places, bounds)
+  }
+
   claim result.sum(stretch => width(stretch)) == @expected_count()
   claim every stretch in result { @names_its_ends(stretch) }
-  claim result.size <= 2 * (arrived.size + excuses.size) + 1
+  claim result.size <= 2 * (arrived.size + @excuses.size) + 1
   claim every stretch in result {
     every place in stretch.places.first..=stretch.places.last {
-      stretch.status == places.status_at(place, arrived, excuses)
+      stretch.status == places.status_at(place, arrived, @excuses)
     }
   }
 
   bounds = @bounds else return []
+  excuses = covers.map(cover => cover.span)
+  prove every place: Int {
+    places.is_excused(place, excuses) == is_covered(@ledger, place)
+  }
+
+  prove every place: Int {
+    places.is_excused(place, excuses) == places.is_excused(place, @excuses)
+  }
+
   places.divide(bounds, arrived, excuses).map(run => Stretch {
     status: run.status,
     first: @stepping.value_at(run.span.first),
@@ -103,14 +116,7 @@ fn find_repeats<Value: Owned + Copy + Equal>(
       any i in 0..start { repeat.indexes.first() == arrivals[i].index }
     }
 
-    var end = start + 1
-    while end < arrivals.size and arrivals[end].place == arrivals[start].place {
-      invariant start < end <= arrivals.size
-        and every i in start..end { arrivals[i].place == arrivals[start].place }
-
-      end += 1
-    }
-
+    end = end_of_place(arrivals, start)
     if end - start > 1 {
       indexes = arrivals[start..end].map(arrival => arrival.index)
       repeats.push(Repeat { value: items[indexes[0]], indexes })
@@ -122,7 +128,35 @@ fn find_repeats<Value: Owned + Copy + Equal>(
   repeats
 }
 
+// Returns the position just after the arrivals that have the same place as the one at `start`.
+fn end_of_place(arrivals: [Arrival], start: Int) -> Int {
+  proved require 0 <= start < arrivals.size
+  claim start < result <= arrivals.size
+  claim every i in start..result { arrivals[i].place == arrivals[start].place }
+  claim result == arrivals.size or arrivals[result].place != arrivals[start].place
+
+  var end = start + 1
+  while end < arrivals.size and arrivals[end].place == arrivals[start].place {
+    invariant start < end <= arrivals.size
+      and every i in start..end { arrivals[i].place == arrivals[start].place }
+
+    end += 1
+  }
+
+  end
+}
+
 // The claims above are written in terms of these definitions, which are never compiled.
+
+spec fn is_within(span: Span, bounds: Span) -> Bool {
+  bounds.first <= span.first and span.last <= bounds.last
+}
+
+spec fn are_ascending<Value>(stretches: [Stretch<Value>]) -> Bool {
+  every j in 0..stretches.size {
+    every i in 0..j { stretches[i].places.last < stretches[j].places.first }
+  }
+}
 
 // By place, and then by index.
 spec fn are_in_order(arrivals: [Arrival]) -> Bool {

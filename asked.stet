@@ -17,13 +17,32 @@ pub fn new_asks_only_about_its_ends(
   Series(Stepping { place_of, value_at: watched_value_at }, first, last)
 }
 
-pub fn excuse_asks_only_about_its_ends(edit expected: Series<Int>, first: Int, last: Int) {
+pub fn excuse_asks_only_about_its_ends(
+  edit expected: Series<Int>,
+  first: Int,
+  last: Int,
+  reason: Str,
+) {
   claim before watched_value_at(place) {
     (old expected).stepping.place_of(first) == :at(place)
       or (old expected).stepping.place_of(last) == :at(place)
   }
 
-  expected.excuse(first, last)
+  expected.excuse(first, last, reason)
+}
+
+pub fn void_asks_only_about_its_ends(
+  edit expected: Series<Int>,
+  first: Int,
+  last: Int,
+  reason: Str,
+) {
+  claim before watched_value_at(place) {
+    (old expected).stepping.place_of(first) == :at(place)
+      or (old expected).stepping.place_of(last) == :at(place)
+  }
+
+  expected.void(first, last, reason)
 }
 
 pub fn audit_asks_only_within_the_bounds(expected: Series<Int>, items: [Int]) {

@@ -16,6 +16,13 @@ type Cover { span: Span, number: Size }
 
 fn Series.add_excuse(edit self, kind: ExcuseKind, first: Value, last: Value, reason: Str)
     fails RangeError {
+  claim succeeds == @stepping.is_range(first, last)
+  claim if fails error { error == @stepping.why_refused(first, last) }
+  claim if succeeds { @has_added(old self, kind, first, last, reason) }
+  claim if fails { identical(self, old self) }
+  claim @bounds == old @bounds and identical(@stepping, old @stepping)
+  claim @excuses.size <= (old @excuses).size + 1
+
   between = @stepping.span_between(first, last)
   @ledger.push(Excuse { kind, reason, places: between })
   if between is some(span) { @excuses.push(span) }
@@ -23,8 +30,22 @@ fn Series.add_excuse(edit self, kind: ExcuseKind, first: Value, last: Value, rea
 
 // Returns a cover for each excuse that takes anything in, sorted by their first places.
 fn sorted_covers(ledger: [Excuse]) -> List<Cover> {
+  claim are_covers_of(ledger, result)
+  claim result.size == ledger.count(excuse => excuse.places is not none)
+
   var covers = List<Cover>()
   for number, excuse in ledger {
+    invariant covers.size == ledger[..number].count(earlier => earlier.places is not none)
+    invariant every cover in covers {
+      cover.number < number and ledger[cover.number].places == cover.span
+    }
+
+    invariant every i in 0..number {
+      if ledger[i].places is not none {
+        any cover in covers { cover.number == i }
+      }
+    }
+
     if excuse.places is some(span) { covers.push(Cover { span, number }) }
   }
 
@@ -33,9 +54,26 @@ fn sorted_covers(ledger: [Excuse]) -> List<Cover> {
 }
 
 fn Series.idle_excuses(self, covers: [Cover], stretches: [Stretch<Value>]) -> List<IdleExcuse> {
-  is_needed = find_needed(@ledger.size, covers, stretches)
+  proved require are_covers_of(@ledger, covers) and are_ascending(stretches)
+  claim @are_the_idle(result, stretches)
+
+  is_needed = find_needed(@ledger, covers, stretches)
   var idle = List<IdleExcuse>()
   for number, excuse in @ledger {
+    invariant every listed in idle {
+      listed.number < number
+        and listed.kind == @ledger[listed.number].kind
+        and listed.reason == @ledger[listed.number].reason
+        and @is_idle(@ledger[listed.number], stretches)
+    }
+
+    invariant every i in 1..idle.size { idle[i - 1].number < idle[i].number }
+    invariant every i in 0..number {
+      if @is_idle(@ledger[i], stretches) {
+        any listed in idle { listed.number == i }
+      }
+    }
+
     is_idle = match excuse.kind {
       :plain => not is_needed[number]
       :void => not (excuse.places is some(span) and @bounds is some(bounds) and span.meets(bounds))
@@ -49,12 +87,38 @@ fn Series.idle_excuses(self, covers: [Cover], stretches: [Stretch<Value>]) -> Li
   idle
 }
 
-// Returns whether each of `count` excuses, by number, meets an excused stretch.
-fn find_needed<Value>(count: Size, covers: [Cover], stretches: [Stretch<Value>]) -> List<Bool> {
-  var is_needed = List.filled(count, false), next = 0
-  for cover in covers {
+// Returns whether each excuse, by number, meets an excused stretch.
+fn find_needed<Value>(
+  ledger: [Excuse],
+  covers: [Cover],
+  stretches: [Stretch<Value>],
+) -> List<Bool> {
+  proved require are_covers_of(ledger, covers) and are_ascending(stretches)
+  claim result.size == ledger.size
+  claim every number, excuse in ledger { result[number] == excuse.is_needed(stretches) }
+
+  var is_needed = List.filled(ledger.size, false), next = 0
+  for at, cover in covers {
+    invariant is_needed.size == ledger.size and 0 <= next <= stretches.size
+    invariant every i in 0..next {
+      stretches[i].status != :excused
+        or (at > 0 and stretches[i].places.last < covers[at - 1].span.first)
+    }
+
+    invariant every number, excuse in ledger {
+      if is_needed[number] { excuse.is_needed(stretches) }
+    }
+
+    invariant every i in 0..at {
+      if ledger[covers[i].number].is_needed(stretches) { is_needed[covers[i].number] }
+    }
+
     while next < stretches.size
         and (stretches[next].status != :excused or stretches[next].places.last < cover.span.first) {
+      invariant every i in 0..next {
+        stretches[i].status != :excused or stretches[i].places.last < cover.span.first
+      }
+
       next += 1
     }
 
@@ -64,4 +128,18 @@ fn find_needed<Value>(count: Size, covers: [Cover], stretches: [Stretch<Value>])
   }
 
   is_needed
+}
+
+// The claims above are written in terms of these definitions, which are never compiled.
+
+spec fn are_covers_of(ledger: [Excuse], covers: [Cover]) -> Bool {
+  covers.sorted((a, b) => a.span.first < b.span.first)
+    and (every cover in covers {
+      cover.number < ledger.size and ledger[cover.number].places == cover.span
+    })
+    and every number, excuse in ledger {
+      if excuse.places is not none {
+        any cover in covers { cover.number == number }
+      }
+    }
 }

@@ -10,11 +10,18 @@ pub fn new_finishes(take stepping: Stepping<Int>, first: Int, last: Int) -> Seri
   Series(stepping, first, last)
 }
 
-pub fn excuse_finishes(edit expected: Series<Int>, first: Int, last: Int) {
+pub fn excuse_finishes(edit expected: Series<Int>, first: Int, last: Int, reason: Str) {
   claim never panics
   claim terminates
 
-  expected.excuse(first, last)
+  expected.excuse(first, last, reason)
+}
+
+pub fn void_finishes(edit expected: Series<Int>, first: Int, last: Int, reason: Str) {
+  claim never panics
+  claim terminates
+
+  expected.void(first, last, reason)
 }
 
 pub fn audit_finishes(expected: Series<Int>, items: [Int]) {
@@ -39,4 +46,5 @@ pub fn reading_a_report_finishes(report: Report<Int>, status: Status, size: i128
   _ = (report.is_clean(), report.count(status))
   _ = (report.first_gap(size), report.tightest_gap(size))
   if report.stretches.first() is some(stretch) { _ = stretch.size() }
+  if report.explanations.first() is some(explanation) { _ = explanation.size() }
 }

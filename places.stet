@@ -58,6 +58,10 @@ pub fn divide(bounds: Span, arrived: [Int], excuses: [Span]) -> List<Run> {
   claim result.size > 0 and are_joined(result)
   claim result[0].span.first == bounds.first and result[result.size - 1].span.last == bounds.last
   claim every run in result { bounds.has(run.span.first) and bounds.has(run.span.last) }
+  claim every j in 0..result.size {
+    every i in 0..j { result[i].span.last < result[j].span.first }
+  }
+
   claim every run in result { is_right(run, arrived, excuses) }
   claim result.sum(run => run.span.last - run.span.first + 1) == bounds.last - bounds.first + 1
 
@@ -82,6 +86,10 @@ pub fn divide(bounds: Span, arrived: [Int], excuses: [Span]) -> List<Run> {
     invariant runs.sum(run => run.span.last - run.span.first + 1) == start - bounds.first
     invariant runs.size
       <= arrival_edges(arrived, next_arrival, start) + excuse_edges(excuses, next_excuse, start)
+    invariant every j in 0..runs.size {
+      every i in 0..j { runs[i].span.last < runs[j].span.first }
+    }
+
     invariant every run in runs { is_right(run, arrived, excuses) }
     invariant every i in 0..next_arrival { arrived[i] < start }
     invariant every i in 0..next_excuse { excuses[i].last < start }

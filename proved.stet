@@ -106,7 +106,10 @@ pub proof fn no_value_has_two_repeats(expected: Series<Int>, items: [Int]) {
 pub proof fn clean_means_nothing_is_wrong(expected: Series<Int>, items: [Int]) {
   claim if expected.audit(items) returns report {
     report.is_clean()
-      == (all_belong(expected, items) and all_differ(items) and none_is_lost(expected, items))
+      == (all_belong(expected, items)
+        and all_differ(items)
+        and none_is_lost(expected, items)
+        and none_is_voided(expected, items))
   }
 
   if expected.audit(items) returns report {
@@ -117,6 +120,12 @@ pub proof fn clean_means_nothing_is_wrong(expected: Series<Int>, items: [Int]) {
     prove if all_belong(expected, items) { (report.repeats.size == 0) == all_differ(items) } by {
       if report.repeats.first() is some(repeat) {
         prove items[repeat.indexes[0]] == items[repeat.indexes[1]]
+      }
+    }
+
+    prove (report.breaches.size == 0) == none_is_voided(expected, items) by {
+      if report.breaches.first() is some(breach) {
+        prove was_voided(expected, items[breach.indexes[0]])
       }
     }
 
@@ -250,6 +259,19 @@ pub spec fn is_lost(expected: Series<Int>, items: [Int], place: Int) -> Bool {
     and (every span in expected.excuses { not span.has(place) })
     and every value in items {
       not (belongs(expected, value) and expected.stepping.place_of(value) == :at(place))
+    }
+}
+
+pub spec fn none_is_voided(expected: Series<Int>, items: [Int]) -> Bool {
+  every value in items { not was_voided(expected, value) }
+}
+
+// Whether the value is expected, and some void covers it.
+pub spec fn was_voided(expected: Series<Int>, value: Int) -> Bool {
+  belongs(expected, value)
+    and expected.stepping.place_of(value) is :at(place)
+    and any excuse in expected.ledger {
+      excuse.kind == :void and excuse.places is some(span) and span.has(place)
     }
 }
 

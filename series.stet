@@ -23,6 +23,10 @@ pub type Series<Value: Owned + Copy + Equal> {
   // Just the places of those that take anything in. Programs older than the ledger may read this.
   pub readonly excuses: List<Span> = [],
 }
+  claim @excuses.size == @ledger.count(excuse => excuse.places is not none)
+  claim every place: Int {
+    places.is_excused(place, @excuses) == is_covered(@ledger, place)
+  }
 
 // Expects every value from `first` to `last`, both included. Either may fall between two steps.
 pub fn Series.new(take stepping: Stepping<Value>, first: Value, last: Value) -> Series<Value>
@@ -31,7 +35,9 @@ pub fn Series.new(take stepping: Stepping<Value>, first: Value, last: Value) -> 
   claim if fails error { error == (old stepping).why_refused(first, last) }
   claim if succeeds { (old stepping).is_span_between(first, last, result.bounds) }
   claim if succeeds {
-    identical(result.stepping, old stepping) and result.excuses.size == 0
+    identical(result.stepping, old stepping)
+      and result.excuses.size == 0
+      and result.ledger.size == 0
   }
 
   bounds = stepping.span_between(first, last)
@@ -43,6 +49,8 @@ pub fn Series.new(take stepping: Stepping<Value>, first: Value, last: Value) -> 
 pub fn Series.excuse(edit self, first: Value, last: Value, reason: Str = "") fails RangeError {
   claim succeeds == @stepping.is_range(first, last)
   claim if fails error { error == @stepping.why_refused(first, last) }
+  claim if succeeds { @has_added(old self, :plain, first, last, reason) }
+  claim if fails { identical(self, old self) }
   claim every place: Int {
     places.is_excused(place, @excuses)
       == (places.is_excused(place, old @excuses)
@@ -59,6 +67,13 @@ pub fn Series.excuse(edit self, first: Value, last: Value, reason: Str = "") fai
 
 // Excuses the values from `first` to `last`, as `excuse` does, and says that they mustn't come.
 pub fn Series.void(edit self, first: Value, last: Value, reason: Str = "") fails RangeError {
+  claim succeeds == @stepping.is_range(first, last)
+  claim if fails error { error == @stepping.why_refused(first, last) }
+  claim if succeeds { @has_added(old self, :void, first, last, reason) }
+  claim if fails { identical(self, old self) }
+  claim @bounds == old @bounds and identical(@stepping, old @stepping)
+  claim @excuses.size <= (old @excuses).size + 1
+
   @add_excuse(:void, first, last, reason)
 }
 
@@ -89,6 +104,29 @@ pub fn Series.audit(self, items: [Value]) -> Report<Value> {
     }
   }
 
+  // Every excused value is explained once, by what governs it, and is in its reason's total.
+  claim every place: Int {
+    is_explained(result.explanations, place) == is_excused_in(result.stretches, place)
+  }
+
+  claim every explanation in result.explanations { @is_true(explanation) }
+  claim are_widest(result.explanations)
+  claim result.totals.map(total => total.reason) == reasons_in(result.explanations)
+  claim every total in result.totals { total.count == count_for(result.explanations, total.reason) }
+  claim result.totals.sum(total => total.count)
+    == result.stretches.sum(stretch => size_if(:excused, stretch))
+
+  // No breach or idle excuse is overlooked, and none is made up.
+  claim every breach in result.breaches { @is_breach_in(items, breach) }
+  claim @are_breaches_in_order(result.breaches)
+  claim every value in items {
+    if @expected_place(value) is some(place) and is_voided(@ledger, place) {
+      @has_breach_at(result.breaches, place)
+    }
+  }
+
+  claim @are_the_idle(result.idle_excuses, result.stretches)
+
   (arrivals, strays) = @sort_out(items)
   arrived = arrivals.map(arrival => arrival.place)
   prove every place: Int {
@@ -96,15 +134,15 @@ pub fn Series.audit(self, items: [Value]) -> Report<Value> {
   }
 
   covers = sorted_covers(@ledger)
-  stretches = @stretches(arrived, covers.map(cover => cover.span))
+  stretches = @stretches(arrived, covers)
 
   // Ranking the excuses can take several times as long as the rest, so it's only done if it
   // matters.
   (explanations, breaches) = if @bounds is some(bounds) and not @ledger.all(is_bare) {
     reigns = find_reigns(bounds, @ledger, covers)
-    (@explain(reigns, stretches), find_breaches(@ledger, reigns, items, arrivals))
+    (@explain(reigns, stretches), @find_breaches(reigns, items, arrivals))
   } else {
-    (explain_bare(stretches), List<Breach<Value>>())
+    (@explain_bare(stretches), List<Breach<Value>>())
   }
 
   Report {

@@ -132,6 +132,11 @@ pub spec fn values_of<Name: Key, Value: Copy>(name: Name, items: [(Name, Value)]
 // Whether this is the report `alone`, with each index `i` changed to `indexes[i]`.
 pub spec fn Report.is_renumbered(self, alone: Report<Value>, indexes: [Int]) -> Bool {
   identical(@stretches, alone.stretches)
+    and identical(@explanations, alone.explanations)
+    and identical(@totals, alone.totals)
+    and identical(@idle_excuses, alone.idle_excuses)
+    and @breaches.size == alone.breaches.size
+    and (every i, breach in @breaches { breach.is_renumbered(alone.breaches[i], indexes) })
     and @strays.size == alone.strays.size
     and (every i, stray in @strays {
       identical(stray.value, alone.strays[i].value)
@@ -144,4 +149,12 @@ pub spec fn Report.is_renumbered(self, alone: Report<Value>, indexes: [Int]) -> 
         and repeat.indexes.size == alone.repeats[i].indexes.size
         and every k, index in repeat.indexes { indexes.get(alone.repeats[i].indexes[k]) == index }
     }
+}
+
+pub spec fn Breach.is_renumbered(self, alone: Breach<Value>, indexes: [Int]) -> Bool {
+  identical(@value, alone.value)
+    and @number == alone.number
+    and @reason == alone.reason
+    and @indexes.size == alone.indexes.size
+    and every k, index in @indexes { indexes.get(alone.indexes[k]) == index }
 }
