@@ -1,9 +1,11 @@
 // Laws about the harm that an audit must never do, worded from the user's side. The package's users
 // can't import this file.
 
-part proofs/lemmas
+part accounted, proofs/lemmas
 
-import ./series { Repeat, Report, Series, Status, Stretch, audit_each, indexes_of, values_of }
+import ./series {
+  Excuse, Repeat, Report, Series, Status, Stretch, audit_each, indexes_of, values_of,
+}
 
 // No value is counted twice or left out, and nothing outside the bounds is counted.
 pub proof fn each_place_is_in_one_stretch(expected: Series<Int>, items: [Int], place: Int) {
@@ -184,7 +186,13 @@ pub proof fn indexes_lead_to_the_right_items(
         repeat.indexes.has(index) == (items.get(index) == (name, repeat.value))
       }
     } by {
-      renumbering_keeps_the_copies(items, name, alone.repeats[i], repeat)
+      renumbering_keeps_the_copies(
+        items,
+        name,
+        repeat.value,
+        alone.repeats[i].indexes,
+        repeat.indexes,
+      )
     }
   }
 }

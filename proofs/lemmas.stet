@@ -30,6 +30,20 @@ proof fn lists_split_the_stretches(report: Report<Int>, place: Int, status: Stat
   claim holds(report.gaps(), place) == (is_in and status == :missing)
 }
 
+proof fn excused_lists_the_excused(report: Report<Int>, place: Int) {
+  claim holds(report.excused(), place) == series.is_excused_in(report.stretches, place)
+}
+
+// The excuse that governs a place takes it in, and is a void if any void does.
+proof fn the_governor_was_given(ledger: [Excuse], place: Int) {
+  claim if series.governor(ledger, place) is some(number) {
+    ledger.has(ledger[number])
+      and takes_in(ledger[number], place)
+      and (ledger[number].kind == :void)
+        == any excuse in ledger { excuse.kind == :void and takes_in(excuse, place) }
+  }
+}
+
 // Stretches that each start just after the last hold each place between their ends once.
 proof fn joined_stretches_hold_once(stretches: [Stretch<Int>], place: Int) {
   require every i in 1..stretches.size {
@@ -63,44 +77,41 @@ proof fn own_items_are_all_taken(items: [(Int, Int)], name: Int) {
   }
 }
 
-// A repeat that names every copy among one series' values still does among the mixed items.
+// Indexes that name every copy among one series' values still do among the mixed items.
 proof fn renumbering_keeps_the_copies(
   items: [(Int, Int)],
   name: Int,
-  alone: Repeat<Int>,
-  repeat: Repeat<Int>,
+  copied: Int,
+  alone: [Size],
+  mixed: [Size],
 ) {
   spec indexes = indexes_of(name, items, items.size)
   spec values = values_of(name, items)
 
   require every k, value in values {
-    (any named in alone.indexes { named == k }) == (value == alone.value)
+    (any named in alone { named == k }) == (value == copied)
   }
 
-  require repeat.value == alone.value and repeat.indexes.size == alone.indexes.size
-  require every i, index in repeat.indexes { indexes.get(alone.indexes[i]) == index }
+  require mixed.size == alone.size
+  require every i, index in mixed { indexes.get(alone[i]) == index }
 
-  claim every index: Size {
-    repeat.indexes.has(index) == (items.get(index) == (name, repeat.value))
-  }
+  claim every index: Size { mixed.has(index) == (items.get(index) == (name, copied)) }
 
   // The k-th of the series' values is the mixed item at `indexes[k]`.
   own_items_are_all_taken(items, name)
 
   // So each index that's named leads to a copy.
-  prove every i, index in repeat.indexes { items.get(index) == (name, repeat.value) } by {
-    prove values[alone.indexes[i]] == alone.value
+  prove every i, index in mixed { items.get(index) == (name, copied) } by {
+    prove values[alone[i]] == copied
   }
 
   // And each copy is one of those values, so it was named before, and still is.
   prove every index, item in items {
-    if item == (name, repeat.value) { repeat.indexes.has(index) }
+    if item == (name, copied) { mixed.has(index) }
   } by {
     if indexes.find(index) is some(k) {
-      prove values[k] == alone.value
-      if alone.indexes.find_where(named => named == k) is some(i) {
-        prove repeat.indexes[i] == index
-      }
+      prove values[k] == copied
+      if alone.find_where(named => named == k) is some(i) { prove mixed[i] == index }
     }
   }
 }
