@@ -18,10 +18,12 @@ fn invoice_at(place: Int) -> Text { "INV-{place.zero_pad(3)}" }
 fn main() {
   invoices = Stepping { place_of: invoice_place, value_at: invoice_at }
   var expected = Series(invoices, "INV-001", "INV-999")
-  expected.excuse("INV-005", "INV-006")  // These were voided.
+  expected.void("INV-005", "INV-006", "spoiled")
 
   report = expected.audit(["INV-002", "INV-001", "INV-009", "INV-002", "INV-7"])
   for gap in report.gaps() { Console.print("missing {gap.first} to {gap.last}") }
+  for run in report.explanations { Console.print("{run.first} to {run.last}: {run.reason}") }
+  for breach in report.breaches { Console.print("{breach.value} was voided, but came") }
   for repeat in report.repeats { Console.print("{repeat.value} came {repeat.indexes.size} times") }
   for stray in report.strays { Console.print("{stray.value} is {stray.reason}") }
 }
@@ -30,6 +32,7 @@ fn main() {
 missing INV-003 to INV-004
 missing INV-007 to INV-008
 missing INV-010 to INV-999
+INV-005 to INV-006: spoiled
 INV-002 came 2 times
 INV-7 is off_step
 ```
@@ -53,7 +56,8 @@ and the ends of the ranges that you give.
 | Call | What it does |
 |-|-|
 | `Series(stepping, first, last)` | Expects every value from `first` to `last`, both included. It fails with a `RangeError` if their places are backward or one has none. |
-| `expected.excuse(first, last)` | Lets those values be absent, and fails in the same way. Excuses may overlap, or reach outside the bounds. |
+| `expected.excuse(first, last, reason)` | Gives a `:plain` excuse: those values needn't come. It fails in the same way. The reason is any text, and is empty if you leave it out. Excuses may overlap, or reach outside the bounds. |
+| `expected.void(first, last, reason)` | The same, but the excuse is a `:void`: those values mustn't come. |
 | `expected.audit(items)` | Returns a report on items in any order. |
 | `audit_each(series_by_name, items)` | Audits `(name, value)` items. It returns `reports` by name, and the indexes of the items whose name is `unknown`. |
 | `report.stretches` | All the expected values, in order, as stretches with a `status`, `first`, `last`, `places` and `size()`. |
@@ -61,12 +65,21 @@ and the ends of the ranges that you give.
 | `report.count(status)` | How many values are `:present`, `:excused` or `:missing`. Counts and sizes are i128s, since a series can span every Int. |
 | `report.repeats` | Each expected `value` that came more than once, with the `indexes` of its items. |
 | `report.strays` | Each item that's `:off_step` or `:out_of_bounds`, with its `value`, `index` and `reason`. |
-| `report.is_clean()` | Whether there's no gap, repeat or stray. |
+| `report.explanations` | The excused values, in order, as the widest runs that have one governing `kind` and `reason`. Each has a `first`, `last`, `places` and `size()`. |
+| `report.totals` | The `count` of excused values for each `reason`, of either kind, in the order that they first appear in the explanations. |
+| `report.breaches` | Each expected `value` that came though it was voided, in order, with the `indexes` of its items and the governing void's `number` and `reason`. It still counts as present. |
+| `report.idle_excuses` | The `number`, `kind` and `reason` of each plain excuse that covers no absent expected value, and each void that covers no expected value. |
+| `report.is_clean()` | Whether there's no gap, repeat, stray or breach. Idle excuses don't count. |
 | `report.first_gap(size)`, `tightest_gap(size)` | The earliest or the smallest gap of at least that many values, if there is one. A tie goes to the earlier gap. |
 
-An audit sorts the items and the excuses, and passes over them once. A million of each take under
-half a second, and about 300 MB. `audit_each` passes over the mixed items once to group them, and
-takes about as long for 2,000,000 items in 200,000 series.
+A series numbers its accepted excuses from 0, both kinds together, and `expected.ledger` lists them
+in that order. Of the excuses that cover a value, one *governs* it: a void outranks a plain one, and
+within a kind the last one given wins.
+
+An audit costs about as much as sorting the items and the excuses. A million of each take about half
+a second and 450 MB, or a second if they all overlap and have reasons. Each explanation and breach
+holds its own copy of its reason. `audit_each` passes over the mixed items once to group them, and
+takes under a second for 2,000,000 items in 200,000 series.
 
 ## What's proved
 Of one audit:
@@ -81,8 +94,16 @@ Of one audit:
   right reason.
 - Each expected value that came more than once has exactly one repeat, which names all of its items
   and no others. There are no other repeats, and they're in the order of the series.
-- `is_clean()` is true exactly when every item is an expected value, no two items are equal, and
-  every expected value arrived or was excused.
+- Every excused value is in exactly one explanation, with the kind and reason that govern it, and no
+  other value is in any. They're in order and as wide as possible, with the right ends and size.
+- There's one total for each reason in the explanations, in the order that they first appear. Each
+  counts that reason's values, and together they add up to the count of excused values.
+- The breaches are exactly the expected values that arrived and that some void covers, each once and
+  in order. Each names the governing void, and all of its own items, in order, and no others.
+- The idle excuses are exactly those that the table above describes, each once and in order, with
+  their own kind and reason.
+- `is_clean()` is true exactly when every item is an expected value that wasn't voided, no two items
+  are equal, and every expected value arrived or was excused.
 - `first_gap` and `tightest_gap` find a gap whenever one is wide enough, and no such gap is earlier
   or smaller, respectively. A tie goes to the earlier gap.
 - There are at most two stretches for each item and excuse, plus one, however wide the gaps are.
@@ -91,15 +112,17 @@ Of `audit_each`:
 - There's a report for each expected series, in the order given, and for no other. It's the report
   that `audit` gives for that series' own items, apart from its indexes. So all of the above holds
   for each series, and one series' item never fills another's gap.
-- Each index in a stray or a repeat is the position, among the mixed items, of the item that's meant.
+- Each index in a stray, a repeat or a breach is the position, among the mixed items, of the item
+  that's meant.
 - `unknown` lists exactly the items that name no expected series, in order.
 
 Of the rest:
 - Bounds and excuses take in exactly the values between their ends. They're refused exactly when
   their ends' places are backward or an end has no place, with the `RangeError` that says so. Two
   ends between the same two steps, such as a Sunday and the Saturday before it, are accepted in
-  either order, and take in nothing. A refused excuse excuses nothing.
-- `Series(…)` and `excuse` only ask `value_at` about a place that one of their two ends is `:at`.
+  either order, and take in nothing. A refused excuse changes nothing, and an accepted one gets the
+  next number, with the kind and reason that it was given.
+- `Series(…)`, `excuse` and `void` only ask `value_at` about a place that one of their ends is `:at`.
   `audit` only asks about places within the bounds, and `audit_each` only asks each series'
   `value_at` within that series' bounds.
 - No item, bound or excuse makes a call panic or run forever, even at the ends of Int, unless your
@@ -124,7 +147,7 @@ Of the rest:
 ## What's only tested
 - The running time. The scripts in test/ audit a million items and excuses in six shapes, call each
   of a report's methods on two million stretches, audit 2,000,000 items in 200,000 series in three
-  shapes, and try gaps and excuses of every power of two up to 2^60. Each has 20 s of CPU time,
-  which catches work that grows with the square of the input, or with widths of millions, but not a
-  slowdown of a few times.
+  shapes, and try gaps, excuses and voids of every power of two up to 2^60. Five more shapes have
+  reasons or voids, up to a million of them. Each has 20 s of CPU time, which catches work that
+  grows with the square of the input, or with widths of millions, but not a slowdown of a few times.
 - The wording of a `RangeError`'s message.

@@ -30,7 +30,8 @@ fn weekday_at(place: Int) -> Date {
 
 fn audit_invoices() {
   var expected = Series(names_like("INV-"), "INV-0001", "INV-9999999999")
-  expected.excuse("INV-0008", "INV-0009")
+  expected.void("INV-0007", "INV-0009", "spoiled")
+  expected.excuse("INV-0012", "INV-0012", "held back")
 
   report = expected.audit(["INV-0001", "INV-0007", "INV-0002", "INV-0012", "INV-0002", "INV-3"])
   print_report("Invoices", report)
@@ -44,7 +45,7 @@ fn audit_daily_reports() {
   // The 12th is a Saturday, and the 27th is a Sunday.
   weekdays = Stepping { place_of: weekday_place, value_at: weekday_at }
   var expected = Series(weekdays, december(12), december(31))
-  expected.excuse(december(24), december(27))
+  expected.excuse(december(24), december(27), "holiday")
 
   received = [14, 15, 16, 17, 19, 22, 23, 28, 29, 30, 31].map(december)
   print_report("Daily reports", expected.audit(received))
@@ -73,6 +74,12 @@ fn print_report<Value: Owned + Copy + Shown>(title: Str, report: Report<Value>) 
   }
 
   for stray in report.strays { Console.print("  stray: {stray.value}, {stray.reason}") }
+  for total in report.totals { Console.print("  excused as {total.reason}: {total.count}") }
+  for breach in report.breaches {
+    Console.print("  came though {breach.reason}: {breach.value}")
+  }
+
+  for idle in report.idle_excuses { Console.print("  idle: excuse {idle.number}, {idle.reason}") }
 }
 
 fn main() {

@@ -15,6 +15,9 @@ test "the demo reports on invoices, weekdays and photographs" {
       missing: INV-0013 to INV-9999999999 (9999999987)
       repeated: INV-0002, as items [2, 4]
       stray: INV-3, off_step
+      excused as spoiled: 2
+      came though spoiled: INV-0007
+      idle: excuse 1, held back
       first room for 2: INV-0003 to INV-0006 (4)
       tightest room for 2: INV-0010 to INV-0011 (2)
     Daily reports
@@ -24,6 +27,7 @@ test "the demo reports on invoices, weekdays and photographs" {
       excused: 2026-12-24 to 2026-12-25 (2)
       present: 2026-12-28 to 2026-12-31 (4)
       stray: 2026-12-19, off_step
+      excused as holiday: 2
     Ann's photographs
       present: IMG_0001
       missing: IMG_0002
