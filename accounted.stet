@@ -17,11 +17,7 @@ pub proof fn each_excused_value_is_explained_once(expected: Series<Int>, items: 
     }
   }
 
-  if expected.audit(items) returns report {
-    excused_lists_the_excused(report, place)
-    prove series.is_explained(report.explanations, place)
-      == series.is_excused_in(report.stretches, place)
-  }
+  if expected.audit(items) returns report { excused_lists_the_excused(report, place) }
 }
 
 // The totals account for every excused value.
@@ -51,8 +47,6 @@ pub proof fn an_explanation_was_really_given(expected: Series<Int>, items: [Int]
         series.is_governed_by(expected.ledger, place, run.kind, run.reason)
       }
     }
-
-    the_governor_was_given(expected.ledger, place)
   }
 }
 

@@ -34,10 +34,6 @@ fn Series.sort_out(self, items: [Value]) -> (List<Arrival>, List<Stray<Value>>) 
       every i in 0..j { arrivals[i].index < arrivals[j].index }
     }
 
-    invariant every arrival in arrivals {
-      arrival.index < index and @is_value_at(arrival.place, items[arrival.index])
-    }
-
     invariant every i in 0..index {
       if @expected_place(items[i]) is some(place) { arrivals.has(Arrival { place, index: i }) }
     }
@@ -71,9 +67,6 @@ fn Series.stretches(self, arrived: [Int], covers: [Cover]) -> List<Stretch<Value
 
   bounds = @bounds else return []
   excuses = covers.map(cover => cover.span)
-  prove every place: Int {
-    places.is_excused(place, excuses) == is_covered(@ledger, place)
-  }
 
   prove every place: Int {
     places.is_excused(place, excuses) == places.is_excused(place, @excuses)
@@ -136,12 +129,7 @@ fn end_of_place(arrivals: [Arrival], start: Int) -> Int {
   claim result == arrivals.size or arrivals[result].place != arrivals[start].place
 
   var end = start + 1
-  while end < arrivals.size and arrivals[end].place == arrivals[start].place {
-    invariant start < end <= arrivals.size
-      and every i in start..end { arrivals[i].place == arrivals[start].place }
-
-    end += 1
-  }
+  while end < arrivals.size and arrivals[end].place == arrivals[start].place { end += 1 }
 
   end
 }

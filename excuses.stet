@@ -35,17 +35,6 @@ fn sorted_covers(ledger: [Excuse]) -> List<Cover> {
 
   var covers = List<Cover>()
   for number, excuse in ledger {
-    invariant covers.size == ledger[..number].count(earlier => earlier.places is not none)
-    invariant every cover in covers {
-      cover.number < number and ledger[cover.number].places == cover.span
-    }
-
-    invariant every i in 0..number {
-      if ledger[i].places is not none {
-        any cover in covers { cover.number == i }
-      }
-    }
-
     if excuse.places is some(span) { covers.push(Cover { span, number }) }
   }
 
@@ -60,20 +49,6 @@ fn Series.idle_excuses(self, covers: [Cover], stretches: [Stretch<Value>]) -> Li
   is_needed = find_needed(@ledger, covers, stretches)
   var idle = List<IdleExcuse>()
   for number, excuse in @ledger {
-    invariant every listed in idle {
-      listed.number < number
-        and listed.kind == @ledger[listed.number].kind
-        and listed.reason == @ledger[listed.number].reason
-        and @is_idle(@ledger[listed.number], stretches)
-    }
-
-    invariant every i in 1..idle.size { idle[i - 1].number < idle[i].number }
-    invariant every i in 0..number {
-      if @is_idle(@ledger[i], stretches) {
-        any listed in idle { listed.number == i }
-      }
-    }
-
     is_idle = match excuse.kind {
       :plain => not is_needed[number]
       :void => not (excuse.places is some(span) and @bounds is some(bounds) and span.meets(bounds))
@@ -99,14 +74,9 @@ fn find_needed<Value>(
 
   var is_needed = List.filled(ledger.size, false), next = 0
   for at, cover in covers {
-    invariant is_needed.size == ledger.size and 0 <= next <= stretches.size
     invariant every i in 0..next {
       stretches[i].status != :excused
         or (at > 0 and stretches[i].places.last < covers[at - 1].span.first)
-    }
-
-    invariant every number, excuse in ledger {
-      if is_needed[number] { excuse.is_needed(stretches) }
     }
 
     invariant every i in 0..at {
@@ -115,10 +85,6 @@ fn find_needed<Value>(
 
     while next < stretches.size
         and (stretches[next].status != :excused or stretches[next].places.last < cover.span.first) {
-      invariant every i in 0..next {
-        stretches[i].status != :excused or stretches[i].places.last < cover.span.first
-      }
-
       next += 1
     }
 

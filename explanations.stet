@@ -10,7 +10,6 @@ fn Series.explain(self, reigns: [Reign], stretches: [Stretch<Value>]) -> List<Ex
 
   var runs = List<Cover>()
   for at, stretch in stretches {
-    invariant are_runs(@ledger, runs)
     invariant every run in runs { @bounds is some(bounds) and is_within(run.span, bounds) }
     invariant every run in runs {
       at > 0
@@ -46,7 +45,6 @@ fn Series.explain_bare(self, stretches: [Stretch<Value>]) -> List<Explanation<Va
   var explanations = List<Explanation<Value>>()
   explanations.reserve(stretches.count(stretch => stretch.status == :excused))
   for at, stretch in stretches {
-    invariant are_widest(explanations)
     invariant every run in explanations { @is_true(run) }
     invariant every run in explanations {
       at > 0

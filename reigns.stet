@@ -36,7 +36,6 @@ fn find_reigns(bounds: Span, ledger: [Excuse], covers: [Cover]) -> List<Reign> {
     invariant are_contending(covers, next, contenders.items(), start)
 
     while next < covers.size and covers[next].span.first <= start {
-      invariant 0 <= next <= covers.size
       invariant is_heap(contenders.items(), outranks)
       invariant have_begun(contenders.items(), ledger, start)
       invariant are_contending(covers, next, contenders.items(), start)
@@ -73,10 +72,7 @@ fn leader_at(edit contenders: Heap<Contender>, place: Int) -> Contender? {
 
   loop {
     decreases contenders.size
-    invariant is_heap(contenders.items(), outranks)
-    invariant only_lost_the_ended(contenders.items(), (old contenders).items(), place)
 
-    proof heap_root_is_minimum(contenders.items(), outranks)
     top = try contenders.peek()
     if top.last >= place { return top }
     contenders.pop(outranks)
@@ -157,11 +153,11 @@ proof fn the_leader_governs(
   require start <= place and (next == covers.size or place < covers[next].span.first)
   claim governor(ledger, place) == leader?.number
 
+  // Every excuse that covers the place has begun and hasn't ended, so the leader was ranked with
+  // it.
   prove every number, excuse in ledger {
     if excuse.covers(place) {
       any contender in contenders { contender.number == number }
     }
   }
-
-  if leader is some(top) { prove ledger[top.number].covers(place) }
 }

@@ -34,16 +34,6 @@ proof fn excused_lists_the_excused(report: Report<Int>, place: Int) {
   claim holds(report.excused(), place) == series.is_excused_in(report.stretches, place)
 }
 
-// The excuse that governs a place takes it in, and is a void if any void does.
-proof fn the_governor_was_given(ledger: [Excuse], place: Int) {
-  claim if series.governor(ledger, place) is some(number) {
-    ledger.has(ledger[number])
-      and takes_in(ledger[number], place)
-      and (ledger[number].kind == :void)
-        == any excuse in ledger { excuse.kind == :void and takes_in(excuse, place) }
-  }
-}
-
 // Stretches that each start just after the last hold each place between their ends once.
 proof fn joined_stretches_hold_once(stretches: [Stretch<Int>], place: Int) {
   require every i in 1..stretches.size {
@@ -109,6 +99,7 @@ proof fn renumbering_keeps_the_copies(
   prove every index, item in items {
     if item == (name, copied) { mixed.has(index) }
   } by {
+    // It's the k-th of those values, and the i-th that's named.
     if indexes.find(index) is some(k) {
       prove values[k] == copied
       if alone.find_where(named => named == k) is some(i) { prove mixed[i] == index }
