@@ -77,9 +77,9 @@ in that order. Of the excuses that cover a value, one *governs* it: a void outra
 within a kind the last one given wins.
 
 An audit costs about as much as sorting the items and the excuses. A million of each take about half
-a second and 450 MB, or a second if they all overlap and have reasons. Each explanation and breach
-holds its own copy of its reason. `audit_each` passes over the mixed items once to group them, and
-takes under a second for 2,000,000 items in 200,000 series.
+a second and 360 MB, or a second and 430 MB if they all overlap and have reasons. Each explanation and
+breach holds its own copy of its reason. `audit_each` passes over the mixed items once to group them,
+and takes under a second for 2,000,000 items in 200,000 series.
 
 ## What's proved
 Of one audit:
