@@ -136,7 +136,8 @@ Of the rest:
   proofs say nothing of such a call's answer.
 - That a value which arrived counts as present relies on your `place_of` undoing your `value_at`.
   Nothing checks that. If it doesn't, that value is reported as missing or excused, though it came,
-  and its item is a stray unless it's also the value at another place.
+  and its item is a stray unless it's also the value at another place. Nor is it a breach, even if
+  it was voided.
 - "Between the ends" goes by their places, and an `:after` is taken on trust. If your `place_of`
   wrongly says that of a bound or an end of an excuse, a lost value can go unreported.
 - What `value_at` is asked is proved by watching one stand-in for it, beside any `place_of`. Among
