@@ -13,7 +13,8 @@ None.
 5. If a gap of the size that I want exists, I get one, and none is earlier (or tighter).
 6. The work depends on how many items and excuses I give, about as sorting them would, however wide
    the gaps and excuses are and however the excuses overlap. With several series, each one adds only
-   its own work, however many items the others have.
+   its own work, however many items the others have. Going through the missing values adds work only
+   for those that I take.
 7. A report is clean exactly when nothing is lost, repeated or stray, and no voided value came.
 8. All of these rules hold for each series among mixed items, and an item that names no series is
    reported.
@@ -23,6 +24,7 @@ None.
     no other value is in any. So the totals add up to the count of excused values.
 12. An expected value that I voided and that arrives is always a breach, whatever other excuses I
     give, and nothing else is.
+13. The missing values that I'm given are exactly the missing ones, each once, in series order.
 
 ## Other rules
 - An excused value that arrives is present, even if it was voided. A voided one that stays away is
@@ -51,3 +53,7 @@ None.
 - Every gap is wide enough for a wanted size of 0 or less.
 - `audit_each` reports on every expected series, in the order given, even if it has no items. Its
   indexes are positions in the mixed items.
+- The missing values are those in the gaps of the report that's given, even if the series has had
+  more excuses since. Going through them changes neither, so it can be done again.
+- A series refuses a report that has a gap outside its bounds, or a gap whose ends aren't its own
+  values at those places. It does so before it gives any value, and accepts any other report.
