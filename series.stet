@@ -3,7 +3,16 @@
 
 pub module
 
-part arrivals, breaches, definitions, excuses, explanations, reigns, report, several, stepping
+part arrivals
+part breaches
+part definitions
+part excuses
+part explanations
+part missing
+part reigns
+part report
+part several
+part stepping
 
 // No item, bound or excuse may crash an audit, even at the ends of Int.
 must only panic explicitly

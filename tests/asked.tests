@@ -1,5 +1,5 @@
 // Audits with a `value_at` that panics if it's asked about a place that the README rules out.
-import series { Place, Series, Stepping, audit_each }
+import series { Place, Series, Stepping, WrongSeries, audit_each }
 
 // With so few numbers, items and ends are often just outside the bounds.
 type Number = Int where -20 <= it <= 20
@@ -44,4 +44,21 @@ test "value_at is only asked about its own series' bounds, and the ends of its r
   }
 
   expect audit_each(expected, items).reports.size == expected.size
+}
+
+test "value_at is only asked about its bounds for missing values, whoever's report it's given" (
+  own: Range,
+  other: Range,
+  items: [Number],
+) {
+  expected = strict_series(own, [], false) else return
+  audited = strict_series(each(own, other), [], false) else return
+  report = audited.audit(items.map(item => Int(item)))
+
+  fits = report.gaps().all(gap => own.0 <= gap.first and gap.last <= own.1)
+  if fits {
+    expect expected.missing_values(report).count() == report.count(:missing)
+  } else {
+    expect expected.missing_values(report) fails WrongSeries {}
+  }
 }

@@ -30,6 +30,8 @@ fn Model.status(self, value: Int) -> Status {
   if @excuses.any(excuse => covers(excuse.range, value)) { :excused } else { :missing }
 }
 
+fn Model.missing_values(self) -> List<Int> { @values().filter(value => @status(value) == :missing) }
+
 fn Model.stretches(self) -> List<ModelStretch> {
   values = @values()
   values.chunks_by(value => @status(value)).map(same => ModelStretch {
@@ -177,6 +179,7 @@ fn check_against(model: Model) {
   expect report.present().map(modeled) == stretches.filter(stretch => stretch.status == :present)
   expect report.excused().map(modeled) == stretches.filter(stretch => stretch.status == :excused)
   expect report.gaps().map(modeled) == stretches.filter(stretch => stretch.status == :missing)
+  expect expected.missing_values(report).list() == model.missing_values()
   expect report.repeats == model.repeats()
   expect report.strays == model.strays()
   expect report.explanations == model.explanations()
@@ -279,6 +282,7 @@ test "a series at either end of Int has the same shape as one near 0" (
     report = expected.audit(items.map(item => offset + item))
     expect report.stretches.map(stretch => (stretch.status, stretch.last - offset))
       == model.stretches().map(stretch => (stretch.status, stretch.last))
+    expect expected.missing_values(report).map(value => value - offset) == model.missing_values()
     expect report.explanations.map(run => (run.kind, run.reason, run.last - offset))
       == model.explanations().map(run => (run.kind, run.reason, run.last))
     expect report.breaches.map(breach => Breach { ..breach, value: breach.value - offset })

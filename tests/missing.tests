@@ -1,0 +1,114 @@
+import series { Place, Series, Stepping, WrongSeries, audit_each }
+import time { Date }
+import ./helpers { integers, invoices, multiples_of }
+
+fn missing<Value: Owned + Copy + Equal>(expected: Series<Value>, items: [Value]) -> List<Value> {
+  expected.missing_values(expected.audit(items)).list()
+}
+
+test "the missing values come in order, and again, and nothing is changed" {
+  expected = Series(integers(), 1, 10)
+  report = expected.audit([9, 1, 5, 2])
+  for _ in 0..2 {
+    var seen = List<Int>()
+    for value in expected.missing_values(report) { seen.push(value) }
+    expect seen == [3, 4, 6, 7, 8, 10]
+  }
+
+  expect report == expected.audit([9, 1, 5, 2])
+}
+
+test "a value that was excused or voided isn't missing" {
+  var expected = Series(integers(), 1, 12)
+  expected.excuse(3, 4, "holiday")
+  expected.void(8, 9, "spoiled")
+  expect missing(expected, [1, 6, 9, 12]) == [2, 5, 7, 10, 11]
+}
+
+test "a missing value is written as the series writes it, and no stray stands in for it" {
+  expected = Series(invoices(), "INV-001", "INV-006")
+  expect missing(expected, ["INV-002", "INV-002", "INV-4", "INV-005", "INV-009"])
+    == ["INV-001", "INV-003", "INV-004", "INV-006"]
+}
+
+fn december(day: Int) -> Date { Date { year: 2026, month: 12, day } }
+
+// Weekdays are counted from Monday, December 7.
+fn weekday_place(date: Date) -> Place {
+  monday = (date.day - 7).floor_div(7) * 5
+  day = date.day % 7
+  if day < 5 { :at(monday + day) } else { :after(monday + 4) }
+}
+
+fn weekday_at(place: Int) -> Date { december(7 + place / 5 * 7 + place % 5) }
+
+test "nothing between two steps is missing" {
+  weekdays = Stepping { place_of: weekday_place, value_at: weekday_at }
+  var expected = Series(weekdays, december(12), december(31))
+  expected.excuse(december(24), december(27))
+  expect missing(expected, [14, 15, 16, 17, 19, 22, 23, 28, 29, 30, 31].map(december))
+    == [december(18), december(21)]
+}
+
+test "if nothing is missing, there are no values and no error" {
+  var expected = Series(integers(), 1, 3)
+  expected.excuse(2, 2)
+  expect missing(expected, [1, 3]).is_empty()
+  expect missing(Series(multiples_of(5), 11, 14), []).is_empty()
+}
+
+test "each series among mixed items has its own missing values" {
+  north = Series(integers(), 1, 4)
+  south = Series(multiples_of(5), 0, 15)
+  audits = audit_each(Map<Text, Series<Int>>.of_pairs([("north", north), ("south", south)]), [
+    ("south", 5),
+    ("north", 1),
+    ("west", 3),
+    ("north", 4),
+    ("south", 0),
+    ("south", 2),
+  ])
+
+  expect north.missing_values(audits.reports["north"]).list() == [2, 3]
+  expect south.missing_values(audits.reports["south"]).list() == [10, 15]
+
+  // Both gaps have the same places, so only their values tell them apart.
+  expect south.missing_values(audits.reports["north"]) fails WrongSeries {}
+}
+
+test "a report is refused if either end of any gap isn't the series' own" {
+  expected = Series(integers(), 1, 9)
+  var report = expected.audit([5])
+  edit gap = report.stretches[each(0, 2)]
+  if each(true, false) { gap.first += 1 } else { gap.last -= 1 }
+  expect expected.missing_values(report) fails WrongSeries {}
+}
+
+test "a gap is refused if it reaches outside the bounds, or there are none" {
+  report = Series(multiples_of(5), 5, 20).audit([])
+  (first, last) = each((10, 20), (5, 15), (11, 14))
+  expect Series(multiples_of(5), first, last).missing_values(report) fails WrongSeries {}
+}
+
+test "the values are the report's, even if more are excused along the way" {
+  var expected = Series(integers(), 1, 4)
+  report = expected.audit([2])
+  for value in expected.missing_values(report) { expected.excuse(value, value, "written off") }
+  expect expected.audit([2]).is_clean()
+  expect expected.missing_values(report).list() == [1, 3, 4]
+}
+
+test "the first values of the widest gap come without the rest" {
+  expected = Series(integers(), Int.min_value(), Int.max_value())
+  var values = expected.missing_values(expected.audit([]))
+  expect values.next() == Int.min_value()
+  expect values.next() == Int.min_value() + 1
+}
+
+test "the values end at the largest Int, and stay ended" {
+  expected = Series(integers(), Int.max_value(), Int.max_value())
+  var values = expected.missing_values(expected.audit([]))
+  expect values.next() == Int.max_value()
+  expect values.next() is none
+  expect values.next() is none
+}
