@@ -1,8 +1,8 @@
 # series
 Finds gaps, repeats and strays in items that should follow a regular series, such as invoice
 numbers, daily reports or numbered photographs. You give it the functions between your values and
-their places in the series. It never lists the absent values, so a gap of a billion costs no more
-than a gap of one.
+their places in the series. An audit never lists the absent values, so a gap of a billion costs no
+more than a gap of one. If you want to chase them, you can go through them one at a time afterward.
 
 Add it with `stet add PATH/TO/THIS/FOLDER you/series`, and then:
 
@@ -37,7 +37,8 @@ INV-002 came 2 times
 INV-7 is off_step
 ```
 
-[demo/main.stet](demo/main.stet) also audits weekdays with a holiday, and several cameras at once.
+[demo/main.stet](demo/main.stet) also audits weekdays with a holiday, with a reminder for each
+missing day, and several cameras at once.
 
 ## Your stepping functions
 The values of a series have consecutive Ints as their places. `value_at(n)` returns the value at
@@ -60,6 +61,7 @@ and the ends of the ranges that you give.
 | `expected.void(first, last, reason)` | The same, but the excuse is a `:void`: those values mustn't come. |
 | `expected.audit(items)` | Returns a report on items in any order. |
 | `audit_each(series_by_name, items)` | Audits `(name, value)` items. It returns `reports` by name, and the indexes of the items whose name is `unknown`. |
+| `expected.missing_values(report)` | Returns an iterator over the values in the report's gaps, in order, for a `for` loop or `.list()`. Call it again to start over. It fails with `WrongSeries` if a gap is outside this series' bounds, or its ends aren't this series' values. |
 | `report.stretches` | All the expected values, in order, as stretches with a `status`, `first`, `last`, `places` and `size()`. |
 | `report.present()`, `excused()`, `gaps()` | The stretches of one status. An excused value that arrives anyway is present. |
 | `report.count(status)` | How many values are `:present`, `:excused` or `:missing`. Counts and sizes are i128s, since a series can span every Int. |
@@ -71,6 +73,18 @@ and the ends of the ranges that you give.
 | `report.idle_excuses` | The `number`, `kind` and `reason` of each plain excuse that covers no absent expected value, and each void that covers no expected value. |
 | `report.is_clean()` | Whether there's no gap, repeat, stray or breach. Idle excuses don't count. |
 | `report.first_gap(size)`, `tightest_gap(size)` | The earliest or the smallest gap of at least that many values, if there is one. A tie goes to the earlier gap. |
+
+Among mixed items, ask each series about its own report:
+
+```stet
+audits = series.audit_each(series_by_name, items)
+for name, expected in series_by_name {
+  for value in expected.missing_values(audits.reports[name]) { Console.print("{name}: {value}") }
+}
+```
+
+Each missing value is only made when you reach it, so you can leave the loop early however wide the
+gaps are. `.list()` holds them all, so look at `report.count(:missing)` first if there may be many.
 
 A series numbers its accepted excuses from 0, both kinds together, and `expected.ledger` lists them
 in that order. Of the excuses that cover a value, one *governs* it: a void outranks a plain one, and

@@ -48,7 +48,11 @@ fn audit_daily_reports() {
   expected.excuse(december(24), december(27), "holiday")
 
   received = [14, 15, 16, 17, 19, 22, 23, 28, 29, 30, 31].map(december)
-  print_report("Daily reports", expected.audit(received))
+  report = expected.audit(received)
+  print_report("Daily reports", report)
+  for day in expected.missing_values(report) {
+    Console.print("  reminder: please send the report for {day}")
+  }
 }
 
 fn audit_photographs() {

@@ -28,6 +28,8 @@ test "the demo reports on invoices, weekdays and photographs" {
       present: 2026-12-28 to 2026-12-31 (4)
       stray: 2026-12-19, off_step
       excused as holiday: 2
+      reminder: please send the report for 2026-12-18
+      reminder: please send the report for 2026-12-21
     Ann's photographs
       present: IMG_0001
       missing: IMG_0002
