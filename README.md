@@ -163,6 +163,8 @@ Of the rest:
 - The running time. The scripts in test/ audit a million items and excuses in six shapes, call each
   of a report's methods on two million stretches, audit 2,000,000 items in 200,000 series in three
   shapes, and try gaps, excuses and voids of every power of two up to 2^60. Five more shapes have
-  reasons or voids, up to a million of them. Each has 20 s of CPU time, which catches work that
-  grows with the square of the input, or with widths of millions, but not a slowdown of a few times.
+  reasons or voids, up to a million of them. Three go through missing values: all those of two
+  million gaps, all of one gap of a hundred million, and the first of gaps as wide as 2^60. Each has
+  20 s of CPU time, which catches work that grows with the square of the input, or with widths of
+  millions, but not a slowdown of a few times.
 - The wording of a `RangeError`'s message.
