@@ -20,12 +20,8 @@ WrongSeries is Shown {
 pub fn Series.missing_values(self, report: Report<Value>) -> MissingValues<Value>
     fails WrongSeries {
   claim succeeds == every gap in report.gaps() { @is_own(gap) }
-  claim if succeeds {
-    identical(
-      result.remaining(),
-      report.gaps().flat_map(gap => values_in(gap.places, @stepping.value_at)),
-    )
-  }
+  claim if succeeds { result.places_left() == places_of(report.gaps()) }
+  claim if succeeds { identical(result.value_at, @stepping.value_at) }
 
   gaps = report.gaps()
 
@@ -34,12 +30,7 @@ pub fn Series.missing_values(self, report: Report<Value>) -> MissingValues<Value
 
   spans = gaps.map(gap => gap.places)
   proof reversed_twice(spans)
-  proof flat_map_same(
-    spans,
-    span => values_in(span, @stepping.value_at),
-    gaps,
-    gap => values_in(gap.places, @stepping.value_at),
-  )
+  proof flat_map_same(spans, span => places_in(span), gaps, gap => places_in(gap.places))
   MissingValues { value_at: @stepping.value_at, gaps: spans.reversed() }
 }
 
@@ -53,29 +44,42 @@ fn Series.could_have(self, gap: Stretch<Value>) -> Bool {
 
 pub MissingValues<Value> is Iterator {
   fn next(edit self) -> Value? {
+    spec before = (old self).places_left()
     claim if result is some(value) {
-      identical((old self).remaining(), [value] + @remaining())
+      before.size > 0 and identical(value, @value_at(before[0])) and @places_left() == before[1..]
     } else {
-      (old self).remaining().size == 0 and @remaining().size == 0
+      before.size == 0 and @places_left().size == 0
     }
 
+    claim identical(@value_at, old @value_at)
+
+    proof earliest_gap_comes_first(@gaps)
     gap = try @gaps.pop()
-    if gap.first < gap.last { @gaps.push(Span { first: gap.first + 1, last: gap.last }) }
+    proof first_place_comes_first(gap)
+    if gap.first < gap.last {
+      @gaps.push(Span { first: gap.first + 1, last: gap.last })
+      proof earliest_gap_comes_first(@gaps)
+    }
+
+    prove before == [gap.first] + @places_left()
     @value_at(gap.first)
   }
 }
 
 // The claims above are written in terms of these definitions, which are never compiled.
 
-pub spec fn MissingValues.remaining(self) -> [Value] {
-  @gaps.reversed().flat_map(gap => values_in(gap, @value_at))
+// The places of the values that are still to come. A claim can't list the values themselves, since
+// `value_at` may panic at a place that the loop never reaches.
+pub spec fn MissingValues.places_left(self) -> [Int] { places_from_last(@gaps) }
+
+spec fn places_from_last(gaps: [Span]) -> [Int] {
+  gaps.reversed().flat_map(span => places_in(span))
 }
 
-pub spec fn values_in<Value>(span: Span, value_at: fn(Int) -> Value) -> [Value] {
-  decreases span.last - span.first
+pub spec fn places_in(span: Span) -> [Int] { range_list(span.first, span.last + 1) }
 
-  if span.first == span.last { return [value_at(span.first)] }
-  [value_at(span.first)] + values_in(Span { first: span.first + 1, last: span.last }, value_at)
+pub spec fn places_of<Value>(stretches: [Stretch<Value>]) -> [Int] {
+  stretches.flat_map(stretch => places_in(stretch.places))
 }
 
 // Whether the stretch is within the bounds, and its ends are this series' values at its places.
@@ -84,4 +88,23 @@ pub spec fn Series.is_own(self, stretch: Stretch<Value>) -> Bool {
     and bounds.first <= stretch.places.first
     and stretch.places.last <= bounds.last
     and @names_its_ends(stretch)
+}
+
+proof fn earliest_gap_comes_first(gaps: [Span]) {
+  claim places_from_last(gaps)
+    == if gaps.last() is some(gap) {
+      places_in(gap) + places_from_last(gaps[..gaps.size - 1])
+    } else {
+      []
+    }
+
+  if gaps.last() is some(gap) {
+    later = gaps[..gaps.size - 1].reversed()
+    prove gaps.reversed() == [gap] + later
+    flat_map_join([gap], later, span => places_in(span))
+  }
+}
+
+proof fn first_place_comes_first(span: Span) {
+  claim places_in(span) == [span.first] + range_list(span.first + 1, span.last + 1)
 }
