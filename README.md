@@ -130,6 +130,13 @@ Of `audit_each`:
   that's meant.
 - `unknown` lists exactly the items that name no expected series, in order.
 
+Of `missing_values`:
+- A series never refuses a report from its own `audit`. A loop then meets exactly the expected values
+  that didn't arrive and weren't excused or voided, each once and in series order, as `value_at`
+  writes them.
+- Any other report is refused exactly when the table above says. If it's accepted, the values are
+  those at the places of its gaps, in order, and there are none after the last.
+
 Of the rest:
 - Bounds and excuses take in exactly the values between their ends. They're refused exactly when
   their ends' places are backward or an end has no place, with the `RangeError` that says so. Two
@@ -151,7 +158,7 @@ Of the rest:
 - That a value which arrived counts as present relies on your `place_of` undoing your `value_at`.
   Nothing checks that. If it doesn't, that value is reported as missing or excused, though it came,
   and its item is a stray unless it's also the value at another place. Nor is it a breach, even if
-  it was voided.
+  it was voided. And if `value_at` gives one value for two places, `missing_values` can give it twice.
 - "Between the ends" goes by their places, and an `:after` is taken on trust. If your `place_of`
   wrongly says that of a bound or an end of an excuse, a lost value can go unreported.
 - What `value_at` is asked is proved by watching one stand-in for it, beside any `place_of`. Among

@@ -4,7 +4,7 @@ part of series
 
 // The missing values that are still to come. Each is only made when it's asked for.
 pub type MissingValues<Value: Owned + Copy + Equal> {
-  value_at: fn(Int) -> Value,
+  pub readonly value_at: fn(Int) -> Value,
   // What's left of the gaps. The earliest is last, so that it's cheap to remove.
   gaps: List<Span>,
 }

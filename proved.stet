@@ -1,10 +1,11 @@
 // Laws about the harm that an audit must never do, worded from the user's side. The package's users
 // can't import this file.
 
-part accounted, proofs/lemmas
+part accounted, chased, proofs/lemmas
 
 import ./series {
-  Excuse, Repeat, Report, Series, Status, Stretch, audit_each, indexes_of, values_of,
+  Excuse, Repeat, Report, Series, Span, Status, Stretch, audit_each, indexes_of, places_in,
+  places_of, values_of,
 }
 
 // No value is counted twice or left out, and nothing outside the bounds is counted.

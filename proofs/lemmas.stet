@@ -106,3 +106,76 @@ proof fn renumbering_keeps_the_copies(
     }
   }
 }
+
+proof fn gaps_are_the_series_own(expected: Series<Int>, items: [Int]) {
+  claim if expected.audit(items) returns report {
+    every gap in report.gaps() { expected.is_own(gap) }
+  }
+
+  if expected.audit(items) returns report {
+    prove every stretch in report.stretches { expected.is_own(stretch) } by {
+      each_place_is_in_one_stretch(expected, items, stretch.places.first)
+      each_place_is_in_one_stretch(expected, items, stretch.places.last)
+    }
+  }
+}
+
+// The places in an audit's gaps, taken in order, are the lost ones.
+proof fn gaps_hold_what_was_lost(expected: Series<Int>, items: [Int]) {
+  claim if expected.audit(items) returns report {
+    places_of(report.gaps()) == lost_places(expected, items)
+  }
+
+  gaps_are_the_series_own(expected, items)
+  if expected.audit(items) returns report {
+    if expected.bounds is some(bounds) {
+      prove every stretch in report.stretches {
+        every place in stretch.places.first..=stretch.places.last {
+          is_lost(expected, items, place) == (stretch.status == :missing)
+        }
+      } by {
+        each_place_is_in_one_stretch(expected, items, stretch.places.first)
+        each_place_is_in_one_stretch(expected, items, stretch.places.last)
+      }
+
+      joined_gaps_are_a_filter(report.stretches, place => is_lost(expected, items, place))
+    }
+  }
+}
+
+// If stretches each start just after the last, their gaps hold the wanted places between their
+// ends.
+proof fn joined_gaps_are_a_filter(stretches: [Stretch<Int>], is_wanted: fn(Int) -> Bool) {
+  require stretches.size > 0
+  require every i in 1..stretches.size {
+    stretches[i].places.first == stretches[i - 1].places.last + 1
+  }
+
+  require every stretch in stretches {
+    every place in stretch.places.first..=stretch.places.last {
+      is_wanted(place) == (stretch.status == :missing)
+    }
+  }
+
+  spec start = stretches[0].places.first
+  spec final = stretches[stretches.size - 1]
+  claim places_of(stretches.filter(stretch => stretch.status == :missing))
+    == range_list(start, final.places.last + 1).filter(is_wanted)
+
+  earlier = stretches[..stretches.size - 1]
+  joined_stretches_hold_once(earlier, 0)
+  prove range_list(start, final.places.last + 1)
+    == range_list(start, final.places.first) + places_in(final.places)
+  prove places_in(final.places).filter(is_wanted)
+    == if final.status == :missing { places_in(final.places) } else { [] }
+  prove stretches == earlier + [final]
+  if earlier.size > 0 { joined_gaps_are_a_filter(earlier, is_wanted) }
+}
+
+proof fn lost_places_rise(expected: Series<Int>, items: [Int]) {
+  spec lost = lost_places(expected, items)
+  claim every place in lost { is_lost(expected, items, place) }
+  claim every j in 0..lost.size {
+    every i in 0..j { lost[i] < lost[j] }
+  }
+}

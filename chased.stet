@@ -1,0 +1,62 @@
+// Laws about the harm that going through the missing values must never do, worded from the user's
+// side.
+
+part of proved
+
+// A loop over the missing values meets exactly the lost ones, each once, in series order. A series
+// never refuses its own report.
+pub fn a_loop_meets_exactly_what_was_lost(expected: Series<Int>, items: [Int]) -> List<Int> {
+  spec lost = lost_places(expected, items)
+  claim succeeds and result.size == lost.size
+  claim succeeds and every i, value in result { value == expected.stepping.value_at(lost[i]) }
+
+  report = expected.audit(items)
+  proof gaps_are_the_series_own(expected, items)
+  proof gaps_hold_what_was_lost(expected, items)
+
+  var met = List<Int>()
+  for value in expected.missing_values(report) {
+    invariant met.size <= lost.size and _rest.places_left() == lost[met.size..]
+    invariant identical(_rest.value_at, expected.stepping.value_at)
+    invariant every i, earlier in met { earlier == expected.stepping.value_at(lost[i]) }
+
+    met.push(value)
+  }
+
+  met
+}
+
+// Nobody is chased for a value that came, or that any excuse or void covers, or twice for one
+// value.
+pub fn nobody_is_chased_in_vain(expected: Series<Int>, items: [Int]) -> List<Int> {
+  claim if succeeds and steps_agree(expected) {
+    all_differ(result) and every value in result {
+      belongs(expected, value) and not items.has(value) and not was_let_off(expected, value)
+    }
+  }
+
+  proof lost_places_rise(expected, items)
+  a_loop_meets_exactly_what_was_lost(expected, items)
+}
+
+// The laws above are written in terms of these definitions, which are never compiled.
+
+// Tries each expected place in turn, and knows nothing of gaps.
+pub spec fn lost_places(expected: Series<Int>, items: [Int]) -> [Int] {
+  bounds = expected.bounds else return []
+  range_list(bounds.first, bounds.last + 1).filter(place => is_lost(expected, items, place))
+}
+
+// Whether `place_of` undoes `value_at` within the bounds.
+pub spec fn steps_agree(expected: Series<Int>) -> Bool {
+  every place: Int {
+    if is_expected(expected, place) {
+      expected.stepping.place_of(expected.stepping.value_at(place)) == :at(place)
+    }
+  }
+}
+
+pub spec fn was_let_off(expected: Series<Int>, value: Int) -> Bool {
+  expected.stepping.place_of(value) is :at(place)
+    and any excuse in expected.ledger { excuse.covers(place) }
+}
