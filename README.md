@@ -144,10 +144,11 @@ Of the rest:
   either order, and take in nothing. A refused excuse changes nothing, and an accepted one gets the
   next number, with the kind and reason that it was given.
 - `Series(…)`, `excuse` and `void` only ask `value_at` about a place that one of their ends is `:at`.
-  `audit` only asks about places within the bounds, and `audit_each` only asks each series'
-  `value_at` within that series' bounds.
+  `audit` only asks about places within the bounds, and so does a loop over `missing_values`,
+  whatever report it's given. `audit_each` only asks each series' `value_at` within that series'
+  bounds.
 - No item, bound or excuse makes a call panic or run forever, even at the ends of Int, unless your
-  own stepping functions do. Nor does reading a report.
+  own stepping functions do. Nor does reading a report, or going through its missing values.
 
 ### Where the proofs stop
 - They're checked for Int values and names, with any stepping functions, and again for the calls

@@ -1,7 +1,7 @@
 // Laws about which places a user's `value_at` is asked about, so that it can safely overflow or
 // panic at any other. A claim can't name the calls of a stored function, so these watch a stand-in,
 // beside any `place_of`. The package's users can't import this file.
-import ./series { Place, Series, Stepping, audit_each }
+import ./series { Place, Report, Series, Stepping, audit_each }
 
 fn watched_value_at(place: Int) -> Int { place }
 
@@ -49,6 +49,17 @@ pub fn audit_asks_only_within_the_bounds(expected: Series<Int>, items: [Int]) {
   claim before watched_value_at(place) { expected.bounds is some(bounds) and bounds.has(place) }
 
   _ = expected.audit(items)
+}
+
+// The report may be of any series, or made up.
+pub fn missing_values_asks_only_within_the_bounds(expected: Series<Int>, report: Report<Int>) {
+  claim before watched_value_at(place) { expected.bounds is some(bounds) and bounds.has(place) }
+
+  for _ in expected.missing_values(report) {
+    invariant every place in _rest.places_left() {
+      expected.bounds is some(bounds) and bounds.has(place)
+    }
+  }
 }
 
 // The other series may have any `value_at`, so the one whose bounds allow the question has to be

@@ -48,3 +48,12 @@ pub fn reading_a_report_finishes(report: Report<Int>, status: Status, size: i128
   if report.stretches.first() is some(stretch) { _ = stretch.size() }
   if report.explanations.first() is some(explanation) { _ = explanation.size() }
 }
+
+pub fn a_loop_over_missing_values_finishes(expected: Series<Int>, report: Report<Int>) {
+  claim never panics
+  claim terminates
+
+  for _ in expected.missing_values(report) {
+    decreases _rest.places_left().size
+  }
+}
