@@ -34,6 +34,7 @@ fn Series.sort_out(self, items: [Value]) -> (List<Arrival>, List<Stray<Value>>) 
       every i in 0..j { arrivals[i].index < arrivals[j].index }
     }
 
+    // No expected item has been left out so far.
     invariant every i in 0..index {
       if @expected_place(items[i]) is some(place) { arrivals.has(Arrival { place, index: i }) }
     }

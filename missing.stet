@@ -55,13 +55,8 @@ pub MissingValues<Value> is Iterator {
 
     proof earliest_gap_comes_first(@gaps)
     gap = try @gaps.pop()
-    proof first_place_comes_first(gap)
-    if gap.first < gap.last {
-      @gaps.push(Span { first: gap.first + 1, last: gap.last })
-      proof earliest_gap_comes_first(@gaps)
-    }
+    if gap.first < gap.last { @gaps.push(Span { first: gap.first + 1, last: gap.last }) }
 
-    prove before == [gap.first] + @places_left()
     @value_at(gap.first)
   }
 }
@@ -90,6 +85,7 @@ pub spec fn Series.is_own(self, stretch: Stretch<Value>) -> Bool {
     and @names_its_ends(stretch)
 }
 
+// The places that are left are those of the gap at the end of the list, and then the others'.
 proof fn earliest_gap_comes_first(gaps: [Span]) {
   claim places_from_last(gaps)
     == if gaps.last() is some(gap) {
@@ -97,14 +93,4 @@ proof fn earliest_gap_comes_first(gaps: [Span]) {
     } else {
       []
     }
-
-  if gaps.last() is some(gap) {
-    later = gaps[..gaps.size - 1].reversed()
-    prove gaps.reversed() == [gap] + later
-    flat_map_join([gap], later, span => places_in(span))
-  }
-}
-
-proof fn first_place_comes_first(span: Span) {
-  claim places_in(span) == [span.first] + range_list(span.first + 1, span.last + 1)
 }

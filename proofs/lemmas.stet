@@ -114,7 +114,6 @@ proof fn gaps_are_the_series_own(expected: Series<Int>, items: [Int]) {
 
   if expected.audit(items) returns report {
     prove every stretch in report.stretches { expected.is_own(stretch) } by {
-      each_place_is_in_one_stretch(expected, items, stretch.places.first)
       each_place_is_in_one_stretch(expected, items, stretch.places.last)
     }
   }
@@ -133,9 +132,6 @@ proof fn gaps_hold_what_was_lost(expected: Series<Int>, items: [Int]) {
         every place in stretch.places.first..=stretch.places.last {
           is_lost(expected, items, place) == (stretch.status == :missing)
         }
-      } by {
-        each_place_is_in_one_stretch(expected, items, stretch.places.first)
-        each_place_is_in_one_stretch(expected, items, stretch.places.last)
       }
 
       joined_gaps_are_a_filter(report.stretches, place => is_lost(expected, items, place))
@@ -168,7 +164,6 @@ proof fn joined_gaps_are_a_filter(stretches: [Stretch<Int>], is_wanted: fn(Int) 
     == range_list(start, final.places.first) + places_in(final.places)
   prove places_in(final.places).filter(is_wanted)
     == if final.status == :missing { places_in(final.places) } else { [] }
-  prove stretches == earlier + [final]
   if earlier.size > 0 { joined_gaps_are_a_filter(earlier, is_wanted) }
 }
 
