@@ -131,9 +131,9 @@ Of `audit_each`:
 - `unknown` lists exactly the items that name no expected series, in order.
 
 Of `missing_values`:
-- A series never refuses a report from its own `audit`. A loop then meets exactly the expected values
-  that didn't arrive and weren't excused or voided, each once and in series order, as `value_at`
-  writes them.
+- A series never refuses a report from its own `audit`. A loop then meets exactly the expected
+  values that didn't arrive and weren't excused or voided, each once and in series order, as
+  `value_at` writes them.
 - Any other report is refused exactly when the table above says. If it's accepted, the values are
   those at the places of its gaps, in order, and there are none after the last.
 
@@ -148,7 +148,8 @@ Of the rest:
   whatever report it's given. `audit_each` only asks each series' `value_at` within that series'
   bounds.
 - No item, bound or excuse makes a call panic or run forever, even at the ends of Int, unless your
-  own stepping functions do. Nor does reading a report, or going through its missing values.
+  own stepping functions do. Nor does reading a report, or going through its missing
+  values.
 
 ### Where the proofs stop
 - They're checked for Int values and names, with any stepping functions, and again for the calls
@@ -159,7 +160,8 @@ Of the rest:
 - That a value which arrived counts as present relies on your `place_of` undoing your `value_at`.
   Nothing checks that. If it doesn't, that value is reported as missing or excused, though it came,
   and its item is a stray unless it's also the value at another place. Nor is it a breach, even if
-  it was voided. And if `value_at` gives one value for two places, `missing_values` can give it twice.
+  it was voided. And if `value_at` gives one value for two places, `missing_values` can give it
+  twice.
 - "Between the ends" goes by their places, and an `:after` is taken on trust. If your `place_of`
   wrongly says that of a bound or an end of an excuse, a lost value can go unreported.
 - What `value_at` is asked is proved by watching one stand-in for it, beside any `place_of`. Among
