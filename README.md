@@ -83,8 +83,9 @@ for name, expected in series_by_name {
 }
 ```
 
-Each missing value is only made when you reach it, so you can leave the loop early however wide the
-gaps are. `.list()` holds them all, so look at `report.count(:missing)` first if there may be many.
+Each call first checks both ends of every gap. After that, a missing value is only made when you
+reach it, so you can leave the loop early however wide the gaps are. `.list()` holds them all, so
+look at `report.count(:missing)` first if there may be many.
 
 A series numbers its accepted excuses from 0, both kinds together, and `expected.ledger` lists them
 in that order. Of the excuses that cover a value, one *governs* it: a void outranks a plain one, and
@@ -96,14 +97,16 @@ breach holds its own copy of its reason. `audit_each` passes over the mixed item
 and takes under a second for 2,000,000 items in 200,000 series.
 
 ## What's proved
+These hold for Int values and names, if your stepping functions are right.
+[Where the proofs stop](#where-the-proofs-stop) covers other types, and functions that are wrong.
+
 Of one audit:
 - Every expected value is in exactly one stretch, and the three counts add up to the number expected.
 - A value is present if it arrived, excused if it didn't and an excuse covers it, and otherwise
   missing. So no gap holds an excused value or one that arrived, and a lost value is always in a gap.
 - Every stretch is as wide as possible, its `first` and `last` are the values at its ends, and its
   `size()` is the number of its values.
-- `present()`, `excused()` and `gaps()` give all the stretches of their status, in order, however
-  long they are.
+- `present()`, `excused()` and `gaps()` give all the stretches of their status, in order.
 - The strays are exactly the items that aren't expected values, each once, in order and with the
   right reason.
 - Each expected value that came more than once has exactly one repeat, which names all of its items
@@ -114,8 +117,8 @@ Of one audit:
   counts that reason's values, and together they add up to the count of excused values.
 - The breaches are exactly the expected values that arrived and that some void covers, each once and
   in order. Each names the governing void, and all of its own items, in order, and no others.
-- The idle excuses are exactly those that the table above describes, each once and in order, with
-  their own kind and reason.
+- The idle excuses are exactly the plain ones that cover no absent expected value, and the voids that
+  cover no expected value. Each is listed once, in order, with its own kind and reason.
 - `is_clean()` is true exactly when every item is an expected value that wasn't voided, no two items
   are equal, and every expected value arrived or was excused.
 - `first_gap` and `tightest_gap` find a gap whenever one is wide enough, and no such gap is earlier
@@ -134,38 +137,41 @@ Of `missing_values`:
 - A series never refuses a report from its own `audit`. A loop then meets exactly the expected
   values that didn't arrive and weren't excused or voided, each once and in series order, as
   `value_at` writes them.
-- Any other report is refused exactly when the table above says. If it's accepted, the values are
-  those at the places of its gaps, in order, and there are none after the last.
+- Any other report is refused exactly when it has a gap that's outside the bounds, or whose ends
+  aren't this series' values. Otherwise you get the values in that report's gaps, in order. So if
+  two series are numbered alike and you mix up their reports, you get wrong values and no error.
 
 Of the rest:
-- Bounds and excuses take in exactly the values between their ends. They're refused exactly when
-  their ends' places are backward or an end has no place, with the `RangeError` that says so. Two
-  ends between the same two steps, such as a Sunday and the Saturday before it, are accepted in
-  either order, and take in nothing. A refused excuse changes nothing, and an accepted one gets the
-  next number, with the kind and reason that it was given.
+- Bounds and excuses take in exactly the values from one end to the other. Two ends between the same
+  two steps, such as a Saturday and the next day, are accepted in either order and take in nothing.
+- They're refused exactly when their ends are backward or one has no place, with the `RangeError`
+  that says so. An end that's spelled another way, such as INV-7 for INV-007, has no place.
+- A refused excuse changes nothing. An accepted one gets the next number, with the kind and reason
+  that it was given.
 - `Series(…)`, `excuse` and `void` only ask `value_at` about a place that one of their ends is `:at`.
   `audit` only asks about places within the bounds, and so does a loop over `missing_values`,
   whatever report it's given. `audit_each` only asks each series' `value_at` within that series'
   bounds.
 - No item, bound or excuse makes a call panic or run forever, even at the ends of Int, unless your
-  own stepping functions do. Nor does reading a report, or going through its missing
-  values.
+  own stepping functions do. Nor does reading a report, or going through its missing values.
 
 ### Where the proofs stop
-- They're checked for Int values and names, with any stepping functions, and again for the calls
-  that the demo makes with texts and dates. For your own types, put a claim on the function of yours
-  that calls the package.
+- Other types run the same code, but the proofs don't carry over. The demo's calls repeat some of
+  them for its own texts and dates, though not those on panics, running forever or what `value_at`
+  is asked. To prove a rule for your own types, put a claim on the function of yours that calls the
+  package, and run `stet prove`.
+- They don't show that your program can be released. At present `stet release` refuses one that
+  calls `audit` or `audit_each`, though `stet run` and `stet build` work
+  ([REVIEWS.md](REVIEWS.md)).
 - Your stepping functions may still panic or run forever, and an audit may run out of memory. The
   proofs say nothing of such a call's answer.
-- That a value which arrived counts as present relies on your `place_of` undoing your `value_at`.
-  Nothing checks that. If it doesn't, that value is reported as missing or excused, though it came,
-  and its item is a stray unless it's also the value at another place. Nor is it a breach, even if
-  it was voided. And if `value_at` gives one value for two places, `missing_values` can give it
-  twice.
-- "Between the ends" goes by their places, and an `:after` is taken on trust. If your `place_of`
-  wrongly says that of a bound or an end of an excuse, a lost value can go unreported.
-- What `value_at` is asked is proved by watching one stand-in for it, beside any `place_of`. Among
-  several series, the stand-in's own is told from the others by what its `value_at` answers.
+- Nothing checks that your `place_of` undoes your `value_at`. If it doesn't, a value that came can
+  be reported as missing or excused, and is then no breach even if it was voided. Its item is a
+  stray, unless it's also the value at another place. And if `value_at` gives one value for two
+  places, `missing_values` can give it twice.
+- An `:after` is taken on trust. If your `place_of` gives a wrong one for a bound or an end of an
+  excuse, a lost value can go unreported, and the report can be clean.
+- The rule on what `value_at` is asked is proved for one sample `value_at`, with any `place_of`.
 - A `Report` is plain data, so nothing holds of one that you've built or changed yourself, except
   that its methods read it rightly.
 
