@@ -66,3 +66,47 @@ All of it was from separate programs that added the package, apart from the scri
   differ only in their high bits, and stepping functions that hold a table of a million. None took a
   second. The times in README.md held for large.stet, large_each.stet and large_reasons.stet.
 - Building a `Series` with braces, to get around its rules. The compiler refuses it.
+
+## 2027-01-07, a second review, of 481268f
+No new bug, and no wrong answer. This one looked where the review above didn't.
+
+**The bug above is still there.** README.md's first example still fails `stet release` with the same
+7 errors. It also stops `stet release --lib python` and `--lib js` of a library that calls `audit`,
+and a program that adds the archive that `stet publish` writes.
+
+### For the owner to decide
+The five items above are still open. These are new.
+
+6. **Some programs from before voids don't work unchanged,** as that ticket said they would. Take
+   bounds 1 to 3 and items 1 and 3. One series excuses 2, and another excuses 2 and then 7 to 8.
+   Their reports were `==` as of 59cebd9 and aren't now, since one lists an idle excuse. Nor does the
+   first equal a `Report` that's built from its own `stretches`, `repeats` and `strays`. Neither
+   gives a warning. And the pattern `Report { stretches, repeats, strays } = …` no longer compiles.
+   The same ticket asked for the four new lists, so this isn't counted as a bug.
+7. **Each series has its own copy of any table that its stepping functions hold.** With
+   `place_of: find(index, _)` and `value_at: pick(names, _)` over 10,000 names, 2,000 series that are
+   made from one `Stepping` peak at 2.3 GB. With the tables in `Frozen.of(…)` it's 13 MB. In a `--dev`
+   build, each call of `missing_values` also takes longer with a larger table: 26 ms for three values
+   among a million names, where `stet build` takes under a microsecond. A calendar that many series
+   share is a likely use, and README.md doesn't mention `Frozen`.
+8. **A published package spares its users no proofs.** `stet publish` passes, but takes over 12
+   minutes on four cores and gives 238 `not-assumed` warnings. It says that programs that trust the
+   package "will have to prove the claims that they rely on". README.md only offers `stet add` of the
+   folder, so this matters only if the package is to be published.
+
+### What was tried
+All of it was from separate programs that added the package.
+- Other targets: a library that calls the package, built for Python, JavaScript and WebAssembly. Each
+  agreed with a model in Python on 20,000 random audits, with places around 0, ±2^31, ±2^32, ±2^53
+  and both ends of Int, gaps of any width, and up to 3,000 items and 300 excuses.
+- One known answer in 24 types of value, through `audit`, `audit_each` and `missing_values`. They
+  included records, variants, a recursive type, optionals, tuples, lists, arrays, Sets, ranged types,
+  u8, i128, Char, Moment and Frozen. Records and variants were tried as the names of series too.
+- Copying a series and then excusing more, copying the missing values partway through, one loop over
+  them inside another, the iterator's `count`, `get`, `last`, `has` and `filter`, a reason that's
+  read from the series' own ledger, and 200 audits of one series through `tasks.map`.
+- A million items and a million overlapping excuses with reasons, in six orders that are hard for a
+  sort, such as organ pipes, two far outliers and keys that differ only in their high bits. None took
+  2 s on a busy machine. A void with a reason of 100,000 bytes over a million excuses took 0.4 s.
+- README.md's advice on proving a rule for your own types. A caller with Text values and names proved
+  claims on its own calls of `audit`, `audit_each` and `missing_values`, in under 25 s a run.
