@@ -50,7 +50,8 @@ pub spec fn is_right(run: Run, arrived: [Int], excuses: [Span]) -> Bool {
 
 // Divides the bounds into runs, in order, each as wide as possible. `arrived` has to be sorted, and
 // so do the excuses, by their first place. Both may repeat, overlap or reach outside the bounds.
-pub fn divide(bounds: Span, arrived: [Int], excuses: [Span]) -> List<Run> {
+// If this were `pub`, every user's release would have to prove that again, and so most of an audit.
+internal fn divide(bounds: Span, arrived: [Int], excuses: [Span]) -> List<Run> {
   proved require arrived.sorted((a, b) => a < b)
   proved require excuses.sorted((a, b) => a.first < b.first)
 

@@ -14,8 +14,8 @@ part report
 part several
 part stepping
 
-// No item, bound or excuse may crash an audit, even at the ends of Int.
-must only panic explicitly
+// There's no `must` line here, since every user's release would then have to prove these guards
+// again for the user's own types, and would fail if it couldn't. finishes.stet rules out panics.
 
 import ./places
 
