@@ -40,9 +40,10 @@ pub spec fn Series.is_covered_by(self, stretches: [Stretch<Value>]) -> Bool {
     }
 }
 
+// With `==`, this couldn't be proved of a user's values that hold a float, which may be a NaN.
 pub spec fn Series.names_its_ends(self, stretch: Stretch<Value>) -> Bool {
-  stretch.first == @stepping.value_at(stretch.places.first)
-    and stretch.last == @stepping.value_at(stretch.places.last)
+  identical(stretch.first, @stepping.value_at(stretch.places.first))
+    and identical(stretch.last, @stepping.value_at(stretch.places.last))
 }
 
 // Whether `place_of` puts the value at a place that isn't within the bounds.
@@ -154,8 +155,8 @@ pub spec fn is_governed_by(ledger: [Excuse], place: Int, kind: ExcuseKind, reaso
 
 // Whether the explanation names its ends, and its kind and reason govern all of its places.
 pub spec fn Series.is_true(self, explanation: Explanation<Value>) -> Bool {
-  explanation.first == @stepping.value_at(explanation.places.first)
-    and explanation.last == @stepping.value_at(explanation.places.last)
+  identical(explanation.first, @stepping.value_at(explanation.places.first))
+    and identical(explanation.last, @stepping.value_at(explanation.places.last))
     and every place in explanation.places.first..=explanation.places.last {
       is_governed_by(@ledger, place, explanation.kind, explanation.reason)
     }

@@ -82,7 +82,8 @@ pub spec fn Series.is_own(self, stretch: Stretch<Value>) -> Bool {
   @bounds is some(bounds)
     and bounds.first <= stretch.places.first
     and stretch.places.last <= bounds.last
-    and @names_its_ends(stretch)
+    and stretch.first == @stepping.value_at(stretch.places.first)
+    and stretch.last == @stepping.value_at(stretch.places.last)
 }
 
 // The places that are left are those of the gap at the end of the list, and then the others'.
