@@ -39,13 +39,19 @@ fn Series.explain(self, reigns: [Reign], stretches: [Stretch<Value>]) -> List<Ex
 // Gives what `explain` would if every excuse is bare.
 fn Series.explain_bare(self, stretches: [Stretch<Value>]) -> List<Explanation<Value>> {
   proved require @can_explain(stretches)
-  proved require stretches.size == 0 or every excuse in @ledger { is_bare(excuse) }
-  claim @are_explanations_of(stretches, result)
+  proved require stretches.size == 0
+    or every excuse in @ledger { excuse.kind == :plain and excuse.reason == "" }
+
+  spec are_named = every stretch in stretches { @names_its_ends(stretch) }
+  claim if are_named { @are_explanations_of(stretches, result) }
 
   var explanations = List<Explanation<Value>>()
   explanations.reserve(stretches.count(stretch => stretch.status == :excused))
   for at, stretch in stretches {
-    invariant every run in explanations { @is_true(run) }
+    invariant if are_named {
+      every run in explanations { @is_true(run) }
+    }
+
     invariant every run in explanations {
       at > 0
         and run.places.last <= stretches[at - 1].places.last
@@ -156,8 +162,7 @@ fn add_up<Value>(explanations: [Explanation<Value>]) -> List<Total> {
 
 spec fn Series.can_explain(self, stretches: [Stretch<Value>]) -> Bool {
   @is_covered_by(stretches) and every stretch in stretches {
-    @names_its_ends(stretch)
-      and @bounds is some(bounds)
+    @bounds is some(bounds)
       and is_within(stretch.places, bounds)
       and every place in stretch.places.first..=stretch.places.last {
         if stretch.status == :excused { is_covered(@ledger, place) }
@@ -195,7 +200,8 @@ spec fn are_runs(ledger: [Excuse], runs: [Cover]) -> Bool {
       every i in 0..j {
         runs[i].span.last < later.span.first
           and (runs[i].span.last + 1 < later.span.first
-            or not are_alike(ledger[runs[i].number], ledger[later.number]))
+            or ledger[runs[i].number].kind != ledger[later.number].kind
+            or ledger[runs[i].number].reason != ledger[later.number].reason)
       }
     }
 }

@@ -64,9 +64,10 @@ fn find_reigns(bounds: Span, ledger: [Excuse], covers: [Cover]) -> List<Reign> {
 // Returns the highest contender that hasn't ended before `place`. One that has ended is only
 // dropped once it comes to the top, so none is ever searched for.
 fn leader_at(edit contenders: Heap<Contender>, place: Int) -> Contender? {
-  proved require is_heap(contenders.items(), outranks)
-  claim is_heap(contenders.items(), outranks)
-  claim is_leader(result, contenders.items(), place)
+  claim if is_heap((old contenders).items(), outranks) {
+    is_heap(contenders.items(), outranks) and is_leader(result, contenders.items(), place)
+  }
+
   claim only_lost_the_ended(contenders.items(), (old contenders).items(), place)
   claim terminates
 
