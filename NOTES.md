@@ -25,6 +25,8 @@ None.
 12. An expected value that I voided and that arrives is always a breach, whatever other excuses I
     give, and nothing else is.
 13. The missing values that I'm given are exactly the missing ones, each once, in series order.
+14. The package never stops my program from being released, whichever calls it makes, whatever its
+    values and names are, and whether or not it has claims of its own on those calls.
 
 ## Other rules
 - An excused value that arrives is present, even if it was voided. A voided one that stays away is

@@ -160,9 +160,6 @@ Of the rest:
   them for its own texts and dates, though not those on panics, running forever or what `value_at`
   is asked. To prove a rule for your own types, put a claim on the function of yours that calls the
   package, and run `stet prove`.
-- They don't show that your program can be released. At present `stet release` refuses one that
-  calls `audit` or `audit_each`, though `stet run` and `stet build` work
-  ([REVIEWS.md](REVIEWS.md)).
 - Your stepping functions may still panic or run forever, and an audit may run out of memory. The
   proofs say nothing of such a call's answer.
 - Nothing checks that your `place_of` undoes your `value_at`. If it doesn't, a value that came can
@@ -176,6 +173,10 @@ Of the rest:
   that its methods read it rightly.
 
 ## What's only tested
+- That a program that uses the package can be released, and then gives the right answers. The scripts
+  in test/ add it to fresh programs, and release them. They include the examples above, and one that
+  makes every call, for three kinds of values and names, with and without claims of its own, and
+  under `must not panic` and `must terminate`.
 - The running time. The scripts in test/ audit a million items and excuses in six shapes, call each
   of a report's methods on two million stretches, audit 2,000,000 items in 200,000 series in three
   shapes, and try gaps, excuses and voids of every power of two up to 2^60. Five more shapes have
