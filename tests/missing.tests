@@ -90,6 +90,44 @@ test "a gap is refused if it reaches outside the bounds, or there are none" {
   expect Series(multiples_of(5), first, last).missing_values(report) fails WrongSeries {}
 }
 
+test "another series' report doesn't have voided values chased" {
+  var expected = Series(integers(), 1, 100)
+  expected.void(1, 4)
+  expect expected.missing_values(Series(integers(), 1, 6).audit([2, 5])) fails WrongSeries {}
+}
+
+test "a report with other bounds is refused, even if its gaps would fit" {
+  expected = Series(integers(), 1, 3)
+  expect expected.missing_values(Series(integers(), 50, 51).audit([50, 51])) fails WrongSeries {}
+  expect expected.missing_values(Series(integers(), 2, 3).audit([3])) fails WrongSeries {}
+  expect expected.missing_values(Series(integers(), 1, 5).audit([1, 3, 4, 5])) fails WrongSeries {}
+}
+
+test "a clean report is refused if it has the same places, but other values" {
+  report = Series(integers(), 0, 3).audit([0, 1, 2, 3])
+  expect Series(multiples_of(5), 0, 15).missing_values(report) fails WrongSeries {}
+}
+
+test "a report with no stretches is just for a series that expects nothing" {
+  nothing = Series(multiples_of(5), 11, 14)
+  three = Series(integers(), 1, 3)
+  expect nothing.missing_values(nothing.audit([])).list().is_empty()
+  expect nothing.missing_values(three.audit([1, 2, 3])) fails WrongSeries {}
+  expect three.missing_values(nothing.audit([])) fails WrongSeries {}
+}
+
+test "bounds that take in the same values are the same, however they were given" {
+  report = Series(multiples_of(5), 5, 15).audit([10])
+  expect Series(multiples_of(5), 3, 17).missing_values(report).list() == [5, 15]
+}
+
+test "a report is still accepted after a value in one of its gaps is excused" {
+  var expected = Series(integers(), 1, 4)
+  report = expected.audit([2])
+  expected.excuse(3, 3)
+  expect expected.missing_values(report).list() == [1, 3, 4]
+}
+
 test "the values are the report's, even if more are excused along the way" {
   var expected = Series(integers(), 1, 4)
   report = expected.audit([2])
