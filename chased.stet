@@ -39,6 +39,34 @@ pub fn nobody_is_chased_in_vain(expected: Series<Int>, items: [Int]) -> List<Int
   a_loop_meets_exactly_what_was_lost(expected, items)
 }
 
+// Nobody is chased, or let off, on the strength of an audit that expected another first or last
+// value, even if it was clean.
+pub proof fn a_report_of_other_bounds_is_refused(
+  expected: Series<Int>,
+  other: Series<Int>,
+  items: [Int],
+) {
+  claim if other.audit(items) returns report and expected.missing_values(report) returns _ {
+    expected.bounds == other.bounds
+      and if expected.bounds is some(bounds) {
+        expected.stepping.value_at(bounds.first) == other.stepping.value_at(bounds.first)
+          and expected.stepping.value_at(bounds.last) == other.stepping.value_at(bounds.last)
+      }
+  }
+}
+
+// Whoever writes some values off can still go through the report that they had before.
+pub proof fn excuses_never_get_a_report_refused(
+  expected: Series<Int>,
+  earlier: Series<Int>,
+  items: [Int],
+) {
+  require expected.bounds == earlier.bounds and identical(expected.stepping, earlier.stepping)
+  claim if earlier.audit(items) returns report { expected.missing_values(report) succeeds }
+
+  gaps_are_the_series_own(earlier, items)
+}
+
 // The laws above are written in terms of these definitions, which are never compiled.
 
 // Tries each expected place in turn, and knows nothing of gaps.

@@ -1,6 +1,7 @@
 // Compares the package with a model that visits every expected value, and knows nothing of places.
 import series {
   Breach, ExcuseKind, Explanation, IdleExcuse, Repeat, Series, Span, Status, Stray, Stretch, Total,
+  WrongSeries,
 }
 import ./helpers { integers, multiples_of }
 
@@ -31,6 +32,11 @@ fn Model.status(self, value: Int) -> Status {
 }
 
 fn Model.missing_values(self) -> List<Int> { @values().filter(value => @status(value) == :missing) }
+
+// Two steps give a value the same number only if it's 0.
+fn Model.accepts_report_of(self, other: Model) -> Bool {
+  @values() == other.values() and (@step == other.step or @values().all(value => value == 0))
+}
 
 fn Model.stretches(self) -> List<ModelStretch> {
   values = @values()
@@ -169,9 +175,14 @@ fn give(edit expected: Series<Int>, excuse: ModelExcuse, offset: Int = 0) {
   }
 }
 
-fn check_against(model: Model) {
+fn series_of(model: Model) -> Series<Int> {
   var expected = Series(multiples_of(model.step), model.bounds.0, model.bounds.1)
   for excuse in model.excuses { give(edit expected, excuse) }
+  expected
+}
+
+fn check_against(model: Model) {
+  expected = series_of(model)
   report = expected.audit(model.items)
 
   stretches = model.stretches()
@@ -259,6 +270,35 @@ test "every three excuses of either kind, over three values, agree with the mode
     for b in choices {
       for c in choices {
         check_against(Model { step: 1, bounds: (1, 3), excuses: [a, b, c], items })
+      }
+    }
+  }
+}
+
+test "every small series accepts just the reports that the model does" {
+  var models = List<Model>()
+  for step in 1..=3 {
+    for first in -2..=3 {
+      for last in first..=3 {
+        // It has one gap, or its ends are present, or they're voided.
+        bare = Model { step, bounds: (first, last), excuses: [], items: [] }
+        voids = [first, last].map(end => ModelExcuse { range: (end, end), kind: :void })
+        models.append([
+          bare,
+          Model { ..bare, items: [first, last] },
+          Model { ..bare, excuses: voids },
+        ])
+      }
+    }
+  }
+
+  for audited in models {
+    report = series_of(audited).audit(audited.items)
+    for model in models {
+      if model.accepts_report_of(audited) {
+        expect series_of(model).missing_values(report).list() == audited.missing_values()
+      } else {
+        expect series_of(model).missing_values(report) fails WrongSeries {}
       }
     }
   }
