@@ -27,6 +27,8 @@ None.
 13. The missing values that I'm given are exactly the missing ones, each once, in series order.
 14. The package never stops my program from being released, whichever calls it makes, whatever its
     values and names are, and whether or not it has claims of its own on those calls.
+15. A series never refuses its own report, and never accepts one whose first or last expected value
+    differs from its own.
 
 ## Other rules
 - An excused value that arrives is present, even if it was voided. A voided one that stays away is
@@ -57,5 +59,10 @@ None.
   indexes are positions in the mixed items.
 - The missing values are those in the gaps of the report that's given, even if the series has had
   more excuses since. Going through them changes neither, so it can be done again.
-- A series refuses a report that has a gap outside its bounds, or a gap whose ends aren't its own
-  values at those places. It does so before it gives any value, and accepts any other report.
+- A series refuses a report unless the first stretch begins at its first expected value and the last
+  stretch ends at its last, in place and in value. One that expects nothing accepts only a report
+  with no stretches, and no other series accepts that. It also refuses a report that has a gap
+  outside its bounds, or a gap whose ends aren't its own values at those places. It does so before it
+  gives any value, and accepts any other report. Excuses play no part.
+- Series that are numbered alike and have the same bounds accept each other's reports, and README.md
+  has to give that limit.

@@ -61,7 +61,7 @@ and the ends of the ranges that you give.
 | `expected.void(first, last, reason)` | The same, but the excuse is a `:void`: those values mustn't come. |
 | `expected.audit(items)` | Returns a report on items in any order. |
 | `audit_each(series_by_name, items)` | Audits `(name, value)` items. It returns `reports` by name, and the indexes of the items whose name is `unknown`. |
-| `expected.missing_values(report)` | Returns an iterator over the values in the report's gaps, in order, for a `for` loop or `.list()`. Call it again to start over. It fails with `WrongSeries` if a gap is outside this series' bounds, or its ends aren't this series' values. |
+| `expected.missing_values(report)` | Returns an iterator over the values in the report's gaps, in order, for a `for` loop or `.list()`. Call it again to start over. It fails with `WrongSeries` if the report's first or last expected value isn't this series', or if a gap is outside this series' bounds or its ends aren't this series' values. |
 | `report.stretches` | All the expected values, in order, as stretches with a `status`, `first`, `last`, `places` and `size()`. |
 | `report.present()`, `excused()`, `gaps()` | The stretches of one status. An excused value that arrives anyway is present. |
 | `report.count(status)` | How many values are `:present`, `:excused` or `:missing`. Counts and sizes are i128s, since a series can span every Int. |
@@ -83,9 +83,12 @@ for name, expected in series_by_name {
 }
 ```
 
-Each call first checks both ends of every gap. After that, a missing value is only made when you
-reach it, so you can leave the loop early however wide the gaps are. `.list()` holds them all, so
-look at `report.count(:missing)` first if there may be many.
+**Series that are numbered alike and have the same bounds can't be told apart,** as with two cameras'
+rolls. If you give one the other's report, you get the other's missing values, and no error.
+
+Each call first checks the report's bounds, and both ends of every gap. After that, a missing value
+is only made when you reach it, so you can leave the loop early however wide the gaps are. `.list()`
+holds them all, so look at `report.count(:missing)` first if there may be many.
 
 A series numbers its accepted excuses from 0, both kinds together, and `expected.ledger` lists them
 in that order. Of the excuses that cover a value, one *governs* it: a void outranks a plain one, and
@@ -137,9 +140,12 @@ Of `missing_values`:
 - A series never refuses a report from its own `audit`. A loop then meets exactly the expected
   values that didn't arrive and weren't excused or voided, each once and in series order, as
   `value_at` writes them.
-- Any other report is refused exactly when it has a gap that's outside the bounds, or whose ends
-  aren't this series' values. Otherwise you get the values in that report's gaps, in order. So if
-  two series are numbered alike and you mix up their reports, you get wrong values and no error.
+- It still accepts that report after it has had more excuses.
+- It never accepts the audit of a series whose first or last expected value differs from its own, in
+  place or in value. A series that expects nothing differs from every one that expects something.
+- Any report is refused exactly when its stretches don't begin and end at this series' first and last
+  expected values, or it has a gap that's outside the bounds, or whose ends aren't this series'
+  values. Otherwise you get the values in that report's gaps, in order.
 
 Of the rest:
 - Bounds and excuses take in exactly the values from one end to the other. Two ends between the same

@@ -9,7 +9,7 @@ pub type MissingValues<Value: Owned + Copy + Equal> {
   gaps: List<Span>,
 }
 
-// A report has a gap that the series it was given to couldn't have.
+// A report has bounds or a gap that the series it was given to couldn't have.
 pub data WrongSeries {}
 
 WrongSeries is Shown {
@@ -19,9 +19,12 @@ WrongSeries is Shown {
 // Gives each value in the gaps of a report on this series, in order.
 pub fn Series.missing_values(self, report: Report<Value>) -> MissingValues<Value>
     fails WrongSeries {
-  claim succeeds == every gap in report.gaps() { @is_own(gap) }
+  claim succeeds == (@ends_as(report.stretches) and every gap in report.gaps() { @is_own(gap) })
   claim if succeeds { result.places_left() == places_of(report.gaps()) }
   claim if succeeds { identical(result.value_at, @stepping.value_at) }
+
+  // A report on other bounds could leave out values that are missing, or chase ones that aren't.
+  if not @has_bounds_of(report) { fail WrongSeries {} }
 
   gaps = report.gaps()
 
@@ -32,6 +35,16 @@ pub fn Series.missing_values(self, report: Report<Value>) -> MissingValues<Value
   proof reversed_twice(spans)
   proof flat_map_same(spans, span => places_in(span), gaps, gap => places_in(gap.places))
   MissingValues { value_at: @stepping.value_at, gaps: spans.reversed() }
+}
+
+fn Series.has_bounds_of(self, report: Report<Value>) -> Bool {
+  bounds = @bounds else return report.stretches.is_empty()
+  earliest = report.stretches.first() else return false
+  latest = report.stretches[report.stretches.size - 1]
+  earliest.places.first == bounds.first
+    and latest.places.last == bounds.last
+    and earliest.first == @stepping.value_at(bounds.first)
+    and latest.last == @stepping.value_at(bounds.last)
 }
 
 fn Series.could_have(self, gap: Stretch<Value>) -> Bool {
@@ -75,6 +88,18 @@ pub spec fn places_in(span: Span) -> [Int] { range_list(span.first, span.last + 
 
 pub spec fn places_of<Value>(stretches: [Stretch<Value>]) -> [Int] {
   stretches.flat_map(stretch => places_in(stretch.places))
+}
+
+// Whether the stretches begin at the first expected value and end at the last, in place and in
+// value. If nothing is expected, there mustn't be any.
+pub spec fn Series.ends_as(self, stretches: [Stretch<Value>]) -> Bool {
+  match (@bounds, stretches.first(), stretches.last()) {
+    (some(bounds), some(start), some(end)) => (start.places.first, start.first)
+        == (bounds.first, @stepping.value_at(bounds.first))
+      and (end.places.last, end.last) == (bounds.last, @stepping.value_at(bounds.last))
+    (none, none, none) => true
+    else => false
+  }
 }
 
 // Whether the stretch is within the bounds, and its ends are this series' values at its places.

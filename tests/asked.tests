@@ -55,8 +55,7 @@ test "value_at is only asked about its bounds for missing values, whoever's repo
   audited = strict_series(each(own, other), [], false) else return
   report = audited.audit(items.map(item => Int(item)))
 
-  fits = report.gaps().all(gap => own.0 <= gap.first and gap.last <= own.1)
-  if fits {
+  if audited.bounds == expected.bounds {
     expect expected.missing_values(report).count() == report.count(:missing)
   } else {
     expect expected.missing_values(report) fails WrongSeries {}

@@ -90,6 +90,14 @@ test "a gap is refused if it reaches outside the bounds, or there are none" {
   expect Series(multiples_of(5), first, last).missing_values(report) fails WrongSeries {}
 }
 
+test "a gap outside the bounds is refused, even in a report that begins and ends rightly" {
+  expected = Series(integers(), 1, 9)
+  var report = expected.audit([1, 9])
+  (first, last) = each((0, 8), (2, 10))
+  report.stretches[1] = Series(integers(), first, last).audit([]).stretches[0]
+  expect expected.missing_values(report) fails WrongSeries {}
+}
+
 test "another series' report doesn't have voided values chased" {
   var expected = Series(integers(), 1, 100)
   expected.void(1, 4)
