@@ -89,7 +89,7 @@ fn find_repeats<Value: Owned + Copy + Equal>(
   proved require every arrival in arrivals { arrival.index < items.size }
   claim every repeat in result { is_repeat_among(items, arrivals, repeat) }
   claim every j in 0..result.size {
-    every i in 0..j { comes_before(arrivals, result[i], result[j]) }
+    every i in 0..j { comes_before(arrivals, result[i].indexes, result[j].indexes) }
   }
 
   claim every j in 0..arrivals.size {
@@ -162,38 +162,38 @@ spec fn is_repeat_among<Value: Equal>(
   arrivals: [Arrival],
   repeat: Repeat<Value>,
 ) -> Bool {
-  any start in 0..arrivals.size { is_repeat_at(items, arrivals, repeat, start) }
+  repeat.indexes.size > 1 and any start in 0..arrivals.size {
+    are_all_at(items, arrivals, repeat.value, repeat.indexes, start)
+  }
 }
 
-spec fn comes_before<Value: Equal>(
-  arrivals: [Arrival],
-  a: Repeat<Value>,
-  b: Repeat<Value>,
-) -> Bool {
+// Whether the first of the indexes `a` arrived at an earlier place than the first of `b`.
+spec fn comes_before(arrivals: [Arrival], a: [Size], b: [Size]) -> Bool {
   any i in 0..arrivals.size {
-    a.indexes.first() == arrivals[i].index and any j in 0..arrivals.size {
-      b.indexes.first() == arrivals[j].index and arrivals[i].place < arrivals[j].place
+    a.first() == arrivals[i].index and any j in 0..arrivals.size {
+      b.first() == arrivals[j].index and arrivals[i].place < arrivals[j].place
     }
   }
 }
 
-// Whether the repeat lists two or more arrivals from `start` on, which are all that have their
-// place.
-spec fn is_repeat_at<Value: Equal>(
+// Whether the indexes are those of one or more arrivals from `start` on, which are all that have
+// their place, and the value is the first one's item.
+spec fn are_all_at<Value: Equal>(
   items: [Value],
   arrivals: [Arrival],
-  repeat: Repeat<Value>,
+  value: Value,
+  indexes: [Size],
   start: Int,
 ) -> Bool {
-  repeat.indexes.size > 1
+  indexes.size > 0
     and 0 <= start
-    and start + repeat.indexes.size <= arrivals.size
-    and repeat.indexes[0] < items.size
-    and identical(repeat.value, items[repeat.indexes[0]])
+    and start + indexes.size <= arrivals.size
+    and indexes[0] < items.size
+    and identical(value, items[indexes[0]])
     and (every arrival in arrivals {
-      if arrival.place == arrivals[start].place { repeat.indexes.has(arrival.index) }
+      if arrival.place == arrivals[start].place { indexes.has(arrival.index) }
     })
-    and every k, index in repeat.indexes {
+    and every k, index in indexes {
       index == arrivals[start + k].index and arrivals[start + k].place == arrivals[start].place
     }
 }

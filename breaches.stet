@@ -16,14 +16,13 @@ fn Series.find_breaches(
       and bounds.first <= arrival.place <= bounds.last
   }
 
-  spec are_right = @are_arrivals_of(items, arrivals)
-  claim every breach in result {
-    if are_right { @is_breach_in(items, breach) }
+  claim every breach in result { is_breach_among(@ledger, items, arrivals, breach) }
+  claim every j in 0..result.size {
+    every i in 0..j { comes_before(arrivals, result[i].indexes, result[j].indexes) }
   }
 
-  claim if are_right { @are_breaches_in_order(result) }
   claim every arrival in arrivals {
-    if are_right and is_voided(@ledger, arrival.place) { @has_breach_at(result, arrival.place) }
+    if is_voided(@ledger, arrival.place) { is_named(result, arrival.index) }
   }
 
   var breaches = List<Breach<Value>>(), start = 0
@@ -33,23 +32,19 @@ fn Series.find_breaches(
     invariant start == 0
       or start == arrivals.size
       or arrivals[start - 1].place < arrivals[start].place
+    invariant every breach in breaches { is_breach_among(@ledger, items, arrivals, breach) }
     invariant every breach in breaches {
-      if are_right { @is_breach_in(items, breach) }
+      any i in 0..start { breach.indexes.first() == arrivals[i].index }
     }
 
-    invariant every breach in breaches {
-      if are_right {
-        start > 0
-          and @expected_place(breach.value) is some(place)
-          and place <= arrivals[start - 1].place
+    invariant every j in 0..breaches.size {
+      every i in 0..j {
+        comes_before(arrivals, breaches[i].indexes, breaches[j].indexes)
       }
     }
 
-    invariant if are_right { @are_breaches_in_order(breaches) }
     invariant every i in 0..start {
-      if are_right and is_voided(@ledger, arrivals[i].place) {
-        @has_breach_at(breaches, arrivals[i].place)
-      }
+      if is_voided(@ledger, arrivals[i].place) { is_named(breaches, arrivals[i].index) }
     }
 
     end = end_of_place(arrivals, start)
@@ -59,12 +54,11 @@ fn Series.find_breaches(
     if reign.governor is some(number) and @ledger[number].kind == :void {
       indexes = arrivals[start..end].map(arrival => arrival.index)
       breach = Breach { value: items[indexes[0]], indexes, number, reason: @ledger[number].reason }
-      prove if are_right { @is_value_at(arrivals[start].place, breach.value) }
       prove every arrival in arrivals {
         if arrival.place == arrivals[start].place { breach.indexes.has(arrival.index) }
       }
 
-      prove if are_right { @is_breach_in(items, breach) }
+      prove are_all_at(items, arrivals, breach.value, breach.indexes, start)
       breaches.push(breach)
     }
 
@@ -85,4 +79,55 @@ spec fn Series.are_arrivals_of(self, items: [Value], arrivals: [Arrival]) -> Boo
         any arrival in arrivals { arrival.place == place and arrival.index == index }
       }
     }
+}
+
+spec fn is_breach_among<Value: Equal>(
+  ledger: [Excuse],
+  items: [Value],
+  arrivals: [Arrival],
+  breach: Breach<Value>,
+) -> Bool {
+  any start in 0..arrivals.size {
+    are_all_at(items, arrivals, breach.value, breach.indexes, start)
+      and names_its_void(ledger, breach, arrivals[start].place)
+  }
+}
+
+spec fn is_named<Value>(breaches: [Breach<Value>], index: Int) -> Bool {
+  any breach in breaches {
+    any named in breach.indexes { named == index }
+  }
+}
+
+// What `find_breaches` claims of the arrivals holds of the user's values too.
+proof fn breaches_are_right<Value: Owned + Copy + Equal>(
+  expected: Series<Value>,
+  items: [Value],
+  arrivals: [Arrival],
+  breaches: [Breach<Value>],
+) {
+  require are_in_order(arrivals) and expected.are_arrivals_of(items, arrivals)
+  require every breach in breaches { is_breach_among(expected.ledger, items, arrivals, breach) }
+  require every arrival in arrivals {
+    if is_voided(expected.ledger, arrival.place) { is_named(breaches, arrival.index) }
+  }
+
+  claim every breach in breaches { expected.is_breach_in(items, breach) }
+  claim every value in items {
+    if expected.expected_place(value) is some(place) and is_voided(expected.ledger, place) {
+      expected.has_breach_at(breaches, place)
+    }
+  }
+
+  prove every breach in breaches { expected.is_breach_in(items, breach) } by {
+    prove every start in 0..arrivals.size {
+      if are_all_at(items, arrivals, breach.value, breach.indexes, start) {
+        expected.is_value_at(arrivals[start].place, breach.value)
+      }
+    }
+  }
+
+  prove every arrival in arrivals {
+    if is_voided(expected.ledger, arrival.place) { expected.has_breach_at(breaches, arrival.place) }
+  }
 }

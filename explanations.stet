@@ -6,7 +6,8 @@ part of series
 fn Series.explain(self, reigns: [Reign], stretches: [Stretch<Value>]) -> List<Explanation<Value>> {
   proved require @bounds is some(bounds) and are_reigns_of(bounds, @ledger, reigns)
   proved require @can_explain(stretches)
-  claim @are_explanations_of(stretches, result)
+  claim are_runs_of(stretches, result)
+  claim every run in result { @is_true(run) }
 
   var runs = List<Cover>()
   for at, stretch in stretches {
@@ -42,16 +43,13 @@ fn Series.explain_bare(self, stretches: [Stretch<Value>]) -> List<Explanation<Va
   proved require stretches.size == 0
     or every excuse in @ledger { excuse.kind == :plain and excuse.reason == "" }
 
-  spec are_named = every stretch in stretches { @names_its_ends(stretch) }
-  claim if are_named { @are_explanations_of(stretches, result) }
+  claim are_runs_of(stretches, result)
+  claim every run in result { is_bare_copy(@ledger, stretches, run) }
 
   var explanations = List<Explanation<Value>>()
   explanations.reserve(stretches.count(stretch => stretch.status == :excused))
   for at, stretch in stretches {
-    invariant if are_named {
-      every run in explanations { @is_true(run) }
-    }
-
+    invariant every run in explanations { is_bare_copy(@ledger, stretches, run) }
     invariant every run in explanations {
       at > 0
         and run.places.last <= stretches[at - 1].places.last
@@ -170,13 +168,28 @@ spec fn Series.can_explain(self, stretches: [Stretch<Value>]) -> Bool {
   }
 }
 
-spec fn Series.are_explanations_of(
-  self,
+// Whether the explanation has the ends of one of the stretches, and its kind and reason govern all
+// of its places.
+spec fn is_bare_copy<Value>(
+  ledger: [Excuse],
+  stretches: [Stretch<Value>],
+  run: Explanation<Value>,
+) -> Bool {
+  (any stretch in stretches {
+    run.places == stretch.places
+      and identical(run.first, stretch.first)
+      and identical(run.last, stretch.last)
+  })
+    and every place in run.places.first..=run.places.last {
+      is_governed_by(ledger, place, run.kind, run.reason)
+    }
+}
+
+spec fn are_runs_of<Value>(
   stretches: [Stretch<Value>],
   explanations: [Explanation<Value>],
 ) -> Bool {
   are_widest(explanations)
-    and (every explanation in explanations { @is_true(explanation) })
     and (every place: Int {
       is_explained(explanations, place) == is_excused_in(stretches, place)
     })

@@ -19,7 +19,7 @@ part stepping
 //
 // A user's own `must not panic` or `must terminate` does cover this code. Those can't be proved if
 // a `proved require` in the package leads to one of its ordinary functions, or a stepping function.
-// So put such a condition in the claims, with an `if`.
+// So require such a thing in a lemma, as breaches.stet does, or claim the rest under an `if`.
 
 import ./places
 
@@ -157,6 +157,8 @@ pub fn Series.audit(self, items: [Value]) -> Report<Value> {
   } else {
     (@explain_bare(stretches), List<Breach<Value>>())
   }
+
+  proof breaches_are_right(self, items, arrivals, breaches)
 
   Report {
     repeats: find_repeats(items, arrivals),

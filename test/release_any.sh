@@ -32,6 +32,15 @@ fn place_of(value: Value) -> Place { :at(value.number) }
 fn value_at(number: Int) -> Value { Value { number, level: F64(number).ln(), tags: Set() } }
 fn name() -> Name { :team("north", [1]) }'
 
+# This `value_at` may panic, so the proofs can't suppose that it returns.
+tables='
+type Value = Text
+type Name = (Int, Text)
+fn days() -> List<Text> { List.filled_by(30, day => "day {day.zero_pad(2)}") }
+fn place_of(value: Value) -> Place { if days().find(value) is some(n) { :at(n) } else { :nowhere } }
+fn value_at(place: Int) -> Value { days()[place] }
+fn name() -> Name { (7, "Ann") }'
+
 with_claims() { cat test/callers/every_call.txt; echo "${!1}"; }
 without_claims() { with_claims "$1" | grep -v '^  claim '; }
 
@@ -39,6 +48,8 @@ for kind in whole_numbers texts records; do
   releases "$kind" "$answers" < <(without_claims $kind)
   releases "$kind, with claims" "$answers" < <(with_claims $kind)
 done
+
+releases "tables, with claims" "$answers" < <(with_claims tables | grep -v 'claim never panics')
 
 # These lines cover the package's code too.
 for line in "must not panic" "must terminate"; do
