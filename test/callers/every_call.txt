@@ -1,5 +1,5 @@
-// Makes every call of the package. test/release_any.sh adds the types Value and Name, with their
-// `place_of`, `value_at` and `name`, and may leave out the claims, each of which is one line.
+// Makes every call of the package. every_call.sh adds the types Value and Name, with `place_of`,
+// `value_at`, `steppings` and `name`, and may leave out the claims, each of which is one line.
 import you/series { Audits, MissingValues, Place, Report, Series, Stepping }
 
 fn new_series(take stepping: Stepping<Value>, first: Value, last: Value) -> Series<Value> {
@@ -55,7 +55,8 @@ fn has_room(report: Report<Value>, size: i128) -> Bool {
 }
 
 fn main() {
-  var expected = new_series(Stepping { place_of, value_at }, value_at(1), value_at(9))
+  stepping = steppings().last() else return
+  var expected = new_series(stepping, value_at(1), value_at(9))
   excuse(edit expected, value_at(2))
   void(edit expected, value_at(4))
 
