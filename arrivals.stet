@@ -8,6 +8,12 @@ type Arrival { place: Int, index: Size }
 type Verdict = expected(Int) | stray(StrayReason)
 
 fn Series.judge(self, value: Value) -> Verdict {
+  claim match result {
+    :expected(place) => @is_value_at(place, value)
+    :stray(reason) =>
+      @expected_place(value) is none and (reason == :out_of_bounds) == @is_outside(value)
+  }
+
   :at(place) = @stepping.place_of(value) else return :stray(:off_step)
 
   // The bounds are tested first, so that a wild item can't make `value_at` overflow.

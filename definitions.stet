@@ -5,6 +5,9 @@ part of series
 
 // The value's place, if it's on the step and within the bounds.
 pub spec fn Series.expected_place(self, value: Value) -> Int? {
+  // Otherwise each proof would look inside all of a user's stepping functions, and might give up.
+  opaque
+
   bounds = try @bounds
   :at(place) = @stepping.place_of(value) else return none
   if bounds.first <= place <= bounds.last and @stepping.value_at(place) == value {
