@@ -3,7 +3,7 @@
 . test/callers/shared.sh
 . test/callers/every_call.sh
 
-for kind in whole_numbers texts records tables; do
+for kind in whole_numbers texts records tables dates; do
   releases "$kind" "$answers" < <(without_claims $kind)
 done
 

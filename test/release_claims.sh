@@ -8,6 +8,9 @@ for kind in whole_numbers texts records; do
   releases "$kind" "$answers" < <(with_claims $kind)
 done
 
-releases tables "$answers" < <(with_claims tables | grep -v 'claim never panics')
+# These steppings can panic.
+for kind in tables dates; do
+  releases "$kind" "$answers" < <(with_claims $kind | grep -v 'claim never panics')
+done
 
 exit $status
