@@ -9,7 +9,7 @@ type Verdict = expected(Int) | stray(StrayReason)
 
 fn Series.judge(self, value: Value) -> Verdict {
   claim match result {
-    :expected(place) => @is_value_at(place, value)
+    :expected(place) => @is_value_at(place, value) and @is_in_bounds(place)
     :stray(reason) =>
       @expected_place(value) is none and (reason == :out_of_bounds) == @is_outside(value)
   }
@@ -26,23 +26,22 @@ fn Series.sort_out(self, items: [Value]) -> (List<Arrival>, List<Stray<Value>>) 
   claim result.0.size + result.1.size == items.size
   claim @are_strays_of(items, result.1)
   claim are_in_order(result.0)
-  claim every arrival in result.0 {
-    arrival.index < items.size and @is_value_at(arrival.place, items[arrival.index])
-  }
-
-  claim every index, value in items {
-    if @expected_place(value) is some(place) { result.0.has(Arrival { place, index }) }
-  }
+  claim @are_arrivals_of(items, result.0)
+  claim every arrival in result.0 { @is_in_bounds(arrival.place) }
 
   var arrivals = List<Arrival>(), strays = List<Stray<Value>>()
   for index, value in items {
+    // So the next arrival's index is the highest yet.
+    invariant every arrival in arrivals { arrival.index < index and @is_in_bounds(arrival.place) }
     invariant every j in 0..arrivals.size {
       every i in 0..j { arrivals[i].index < arrivals[j].index }
     }
 
     // No expected item has been left out so far.
     invariant every i in 0..index {
-      if @expected_place(items[i]) is some(place) { arrivals.has(Arrival { place, index: i }) }
+      if @expected_place(items[i]) is some(place) {
+        any arrival in arrivals { arrival.place == place and arrival.index == i }
+      }
     }
 
     match @judge(value) {
@@ -143,6 +142,10 @@ fn end_of_place(arrivals: [Arrival], start: Int) -> Int {
 
 // The claims above are written in terms of these definitions, which are never compiled.
 
+spec fn Series.is_in_bounds(self, place: Int) -> Bool {
+  @bounds is some(bounds) and bounds.first <= place <= bounds.last
+}
+
 spec fn is_within(span: Span, bounds: Span) -> Bool {
   bounds.first <= span.first and span.last <= bounds.last
 }
@@ -151,6 +154,17 @@ spec fn are_ascending<Value>(stretches: [Stretch<Value>]) -> Bool {
   every j in 0..stretches.size {
     every i in 0..j { stretches[i].places.last < stretches[j].places.first }
   }
+}
+
+spec fn Series.are_arrivals_of(self, items: [Value], arrivals: [Arrival]) -> Bool {
+  (every arrival in arrivals {
+    arrival.index < items.size and @is_value_at(arrival.place, items[arrival.index])
+  })
+    and every index, value in items {
+      if @expected_place(value) is some(place) {
+        any arrival in arrivals { arrival.place == place and arrival.index == index }
+      }
+    }
 }
 
 // By place, and then by index.

@@ -11,9 +11,7 @@ fn Series.find_breaches(
   proved require @bounds is some(bounds) and are_reigns_of(bounds, @ledger, reigns)
   proved require are_in_order(arrivals)
   proved require every arrival in arrivals {
-    arrival.index < items.size
-      and @bounds is some(bounds)
-      and bounds.first <= arrival.place <= bounds.last
+    arrival.index < items.size and @is_in_bounds(arrival.place)
   }
 
   claim every breach in result { is_breach_among(@ledger, items, arrivals, breach) }
@@ -70,17 +68,6 @@ fn Series.find_breaches(
 
 // The claims above are written in terms of these definitions, which are never compiled.
 
-spec fn Series.are_arrivals_of(self, items: [Value], arrivals: [Arrival]) -> Bool {
-  (every arrival in arrivals {
-    arrival.index < items.size and @is_value_at(arrival.place, items[arrival.index])
-  })
-    and every index, value in items {
-      if @expected_place(value) is some(place) {
-        any arrival in arrivals { arrival.place == place and arrival.index == index }
-      }
-    }
-}
-
 spec fn is_breach_among<Value: Equal>(
   ledger: [Excuse],
   items: [Value],
@@ -99,7 +86,8 @@ spec fn is_named<Value>(breaches: [Breach<Value>], index: Int) -> Bool {
   }
 }
 
-// What `find_breaches` claims of the arrivals holds of the user's values too.
+// What `find_breaches` claims of the arrivals holds of the user's values too. A user's release may
+// have to prove this for its own types, which takes more of these steps than Int does.
 proof fn breaches_are_right<Value: Owned + Copy + Equal>(
   expected: Series<Value>,
   items: [Value],
@@ -112,13 +100,21 @@ proof fn breaches_are_right<Value: Owned + Copy + Equal>(
     if is_voided(expected.ledger, arrival.place) { is_named(breaches, arrival.index) }
   }
 
+  require every j in 0..breaches.size {
+    every i in 0..j {
+      comes_before(arrivals, breaches[i].indexes, breaches[j].indexes)
+    }
+  }
+
   claim every breach in breaches { expected.is_breach_in(items, breach) }
+  claim expected.are_breaches_in_order(breaches)
   claim every value in items {
     if expected.expected_place(value) is some(place) and is_voided(expected.ledger, place) {
       expected.has_breach_at(breaches, place)
     }
   }
 
+  // A breach's value is the one at its arrivals' place.
   prove every breach in breaches { expected.is_breach_in(items, breach) } by {
     prove every start in 0..arrivals.size {
       if are_all_at(items, arrivals, breach.value, breach.indexes, start) {
@@ -127,6 +123,16 @@ proof fn breaches_are_right<Value: Owned + Copy + Equal>(
     }
   }
 
+  // A breach's first index gives its value's place, so their order is that of their values.
+  prove every breach in breaches {
+    every arrival in arrivals {
+      if breach.indexes.first() == arrival.index {
+        expected.is_value_at(arrival.place, breach.value)
+      }
+    }
+  }
+
+  // And the breach that names a voided arrival is at that arrival's place.
   prove every arrival in arrivals {
     if is_voided(expected.ledger, arrival.place) { expected.has_breach_at(breaches, arrival.place) }
   }

@@ -55,6 +55,9 @@ pub fn audit_each<Name: Key + Owned + Copy, Value: Owned + Copy + Equal>(
 
     var report = series.audit(values)
     report.renumber(indexes)
+
+    // This keeps the search short for names such as dates.
+    prove name == expected.keys()[reports.size] and not reports.has(name)
     reports[name] = report
   }
 
