@@ -66,3 +66,5 @@ None.
   gives any value, and accepts any other report. Excuses play no part.
 - Series that are numbered alike and have the same bounds accept each other's reports, and README.md
   has to give that limit.
+- Each series has its own copy of a table that its stepping functions hold, unless that's `Frozen`.
+  README.md has to give that cost, and show how to share one.

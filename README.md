@@ -53,6 +53,47 @@ place `n`, and `place_of(value)` returns one of these:
 `place_of(value_at(n))` has to be `:at(n)`. `value_at` is only asked about places within the bounds,
 and the ends of the ranges that you give.
 
+### Sharing a table
+If your stepping functions hold a table, such as a calendar, each series gets its own copy of it, and
+so does each call of `missing_values`. With a table of 10,000 names, 2,000 series take 2.3 GB, or
+twice that if both functions hold all of it. Put the table in a `Frozen`, and they all share one.
+This takes under 15 MB:
+
+```stet
+import you/series { Place, Series, Stepping }
+
+data Calendar { days: List<Text>, places: Map<Text, Int> }
+
+fn day_place(calendar: Frozen<Calendar>, day: Text) -> Place {
+  if calendar.places.get(day) is some(place) { :at(place) } else { :nowhere }
+}
+
+fn day_at(calendar: Frozen<Calendar>, place: Int) -> Text { calendar.days[place] }
+
+fn main() {
+  days = List.filled_by(10_000, place => "day {place}")
+  var places = Map<Text, Int>()
+  for place, day in days { places[day] = place }
+
+  // Every series shares this one calendar. The _ is the argument that the package supplies.
+  calendar = Frozen.of(Calendar { days, places })
+  daily = Stepping { place_of: day_place(calendar, _), value_at: day_at(calendar, _) }
+
+  var shops = Map<Int, Series<Text>>(), items = List<(Int, Text)>()
+  for shop in 0..2000 {
+    shops[shop] = Series(daily, "day 0", "day 30")
+    items.push((shop, "day 3"))
+  }
+
+  reports = series.audit_each(shops, items).reports
+  alike = reports.count((_, report) => report.count(:present) == 1 and report.count(:missing) == 30)
+  Console.print("{alike} of {reports.size} shops have 1 day present and 30 missing")
+}
+```
+```text
+2000 of 2000 shops have 1 day present and 30 missing
+```
+
 ## Calls
 | Call | What it does |
 |-|-|
@@ -180,9 +221,9 @@ Of the rest:
 
 ## What's only tested
 - That a program that uses the package can be released, and then gives the right answers. The scripts
-  in test/ add it to fresh programs, and release them. They include the examples above, and one that
-  makes every call, for three kinds of values and names, with and without claims of its own, and
-  under `must not panic` and `must terminate`.
+  in test/ add it to fresh programs, and release them. They include both whole examples above, and one that
+  makes every call, for five kinds of values and names, with and without claims of its own. For
+  texts, it's also released under `must not panic` and `must terminate`.
 - The running time. The scripts in test/ audit a million items and excuses in six shapes, call each
   of a report's methods on two million stretches, audit 2,000,000 items in 200,000 series in three
   shapes, and try gaps, excuses and voids of every power of two up to 2^60. Five more shapes have
@@ -190,4 +231,5 @@ Of the rest:
   million gaps, all of one gap of a hundred million, and the first of gaps as wide as 2^60. Each has
   20 s of CPU time, which catches work that grows with the square of the input, or with widths of
   millions, but not a slowdown of a few times.
+- Memory isn't even tested. The figures above were measured by hand.
 - The wording of a `RangeError`'s message.

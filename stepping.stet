@@ -13,6 +13,8 @@ pub type Place =
 // A value is only on the step if `value_at` gives it back, so `place_of` may be lenient about
 // spelling. `value_at` is only asked for places within the bounds, and for those that `place_of`
 // gave to a bound or to an end of an excuse.
+//
+// Each series copies whatever these functions hold, so put a large table in a `Frozen`.
 pub data Stepping<Value: Owned + Copy + Equal> {
   place_of: fn(Value) -> Place,
   value_at: fn(Int) -> Value,

@@ -10,6 +10,7 @@ readme_block() {
 }
 
 releases "README.md's first example" "$(readme_block text 1)" < <(readme_block stet 1)
+releases "README.md's shared table" "$(readme_block text 2)" < <(readme_block stet 2)
 
 releases "whole numbers" "[(3, 4), (6, 8), (10, 10)]" <<'END'
 import you/series { Place, Series, Stepping }
