@@ -13,8 +13,9 @@ None.
 5. If a gap of the size that I want exists, I get one, and none is earlier (or tighter).
 6. The work depends on how many items and excuses I give, about as sorting them would, however wide
    the gaps and excuses are and however the excuses overlap. With several series, each one adds only
-   its own work, however many items the others have. Going through the missing values adds work only
-   for those that I take.
+   its own work, however many items the others have. Starting to go through the missing values may
+   take work in step with the report's stretches, and after that the work is only for the values that
+   I take. Neither depends on how wide the gaps are.
 7. A report is clean exactly when nothing is lost, repeated or stray, and no voided value came.
 8. All of these rules hold for each series among mixed items, and an item that names no series is
    reported.

@@ -127,9 +127,10 @@ for name, expected in series_by_name {
 **Series that are numbered alike and have the same bounds can't be told apart,** as with two cameras'
 rolls. If you give one the other's report, you get the other's missing values, and no error.
 
-Each call first checks the report's bounds, and both ends of every gap. After that, a missing value
-is only made when you reach it, so you can leave the loop early however wide the gaps are. `.list()`
-holds them all, so look at `report.count(:missing)` first if there may be many.
+Each call first checks the report's bounds, and both ends of every gap, which takes work in step with
+its stretches. After that, a missing value is only made when you reach it, so you can leave the loop
+early however wide the gaps are. `.list()` holds them all, so look at `report.count(:missing)` first
+if there may be many.
 
 A series numbers its accepted excuses from 0, both kinds together, and `expected.ledger` lists them
 in that order. Of the excuses that cover a value, one *governs* it: a void outranks a plain one, and
