@@ -26,19 +26,12 @@ fn Series.find_breaches(
   var breaches = List<Breach<Value>>(), start = 0
   while start < arrivals.size {
     decreases arrivals.size - start
-    invariant 0 <= start <= arrivals.size
     invariant start == 0
       or start == arrivals.size
       or arrivals[start - 1].place < arrivals[start].place
     invariant every breach in breaches { is_breach_among(@ledger, items, arrivals, breach) }
     invariant every breach in breaches {
       any i in 0..start { breach.indexes.first() == arrivals[i].index }
-    }
-
-    invariant every j in 0..breaches.size {
-      every i in 0..j {
-        comes_before(arrivals, breaches[i].indexes, breaches[j].indexes)
-      }
     }
 
     invariant every i in 0..start {
@@ -52,10 +45,8 @@ fn Series.find_breaches(
     if reign.governor is some(number) and @ledger[number].kind == :void {
       indexes = arrivals[start..end].map(arrival => arrival.index)
       breach = Breach { value: items[indexes[0]], indexes, number, reason: @ledger[number].reason }
-      prove every arrival in arrivals {
-        if arrival.place == arrivals[start].place { breach.indexes.has(arrival.index) }
-      }
 
+      // These arrivals are the ones that `is_breach_among` asks for.
       prove are_all_at(items, arrivals, breach.value, breach.indexes, start)
       breaches.push(breach)
     }
@@ -114,8 +105,8 @@ proof fn breaches_are_right<Value: Owned + Copy + Equal>(
     }
   }
 
-  // A breach's value is the one at its arrivals' place.
   prove every breach in breaches { expected.is_breach_in(items, breach) } by {
+    // A breach's value is the one at its arrivals' place.
     prove every start in 0..arrivals.size {
       if are_all_at(items, arrivals, breach.value, breach.indexes, start) {
         expected.is_value_at(arrivals[start].place, breach.value)

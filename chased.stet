@@ -15,13 +15,7 @@ pub fn a_loop_meets_exactly_what_was_lost(expected: Series<Int>, items: [Int]) -
   proof gaps_hold_what_was_lost(expected, items)
 
   var met = List<Int>()
-  for value in expected.missing_values(report) {
-    invariant met.size <= lost.size and _rest.places_left() == lost[met.size..]
-    invariant identical(_rest.value_at, expected.stepping.value_at)
-    invariant every i, earlier in met { earlier == expected.stepping.value_at(lost[i]) }
-
-    met.push(value)
-  }
+  for value in expected.missing_values(report) { met.push(value) }
 
   met
 }

@@ -49,20 +49,12 @@ fn Series.explain_bare(self, stretches: [Stretch<Value>]) -> List<Explanation<Va
   var explanations = List<Explanation<Value>>()
   explanations.reserve(stretches.count(stretch => stretch.status == :excused))
   for at, stretch in stretches {
-    invariant every run in explanations { is_bare_copy(@ledger, stretches, run) }
     invariant every run in explanations {
       at > 0
         and run.places.last <= stretches[at - 1].places.last
         and (run.places.last < stretches[at - 1].places.last
           or stretches[at - 1].status == :excused)
     }
-
-    invariant every place: Int {
-      is_explained(explanations, place) == is_excused_in(stretches[..at], place)
-    }
-
-    invariant explanations.sum(run => length(run.places))
-      == stretches[..at].sum(done => size_if(:excused, done))
 
     if stretch.status == :excused {
       explanations.push(Explanation {

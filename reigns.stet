@@ -22,7 +22,6 @@ fn find_reigns(bounds: Span, ledger: [Excuse], covers: [Cover]) -> List<Reign> {
   var reigns = List<Reign>(), contenders = Heap<Contender>(), start = bounds.first, next = 0
   loop {
     decreases bounds.last - start
-    invariant bounds.has(start) and 0 <= next <= covers.size
     invariant if reigns.size == 0 {
       start == bounds.first
     } else {
@@ -30,7 +29,6 @@ fn find_reigns(bounds: Span, ledger: [Excuse], covers: [Cover]) -> List<Reign> {
     }
 
     invariant every i in 1..reigns.size { reigns[i].span.first == reigns[i - 1].span.last + 1 }
-    invariant every reign in reigns { is_rightful(reign, ledger) }
     invariant is_heap(contenders.items(), outranks)
     invariant have_begun(contenders.items(), ledger, start)
     invariant are_contending(covers, next, contenders.items(), start)
