@@ -1,7 +1,10 @@
 # Notes
 
 ## Open questions about the spec
-None.
+- Should a series accept its own report if `value_at` gives a value that isn't equal to itself, such
+  as a NaN? Rule 15 says so, but such an end can't be told from another series', and a gap with one
+  has always been refused. I took it that those aren't values of a series, since they can never be
+  present or be a bound. The report is refused, and README.md gives that limit.
 
 ## Rules that must always hold
 1. Every value that I expect is counted exactly once, as present, excused or missing.
@@ -14,8 +17,8 @@ None.
 6. The work depends on how many items and excuses I give, about as sorting them would, however wide
    the gaps and excuses are and however the excuses overlap. With several series, each one adds only
    its own work, however many items the others have. Starting to go through the missing values may
-   take work in step with the report's stretches, and after that the work is only for the values that
-   I take. Neither depends on how wide the gaps are.
+   take work in step with the report's stretches, and after that the work is only for the values
+   that I take. Neither depends on how wide the gaps are.
 7. A report is clean exactly when nothing is lost, repeated or stray, and no voided value came.
 8. All of these rules hold for each series among mixed items, and an item that names no series is
    reported.
@@ -63,8 +66,8 @@ None.
 - A series refuses a report unless the first stretch begins at its first expected value and the last
   stretch ends at its last, in place and in value. One that expects nothing accepts only a report
   with no stretches, and no other series accepts that. It also refuses a report that has a gap
-  outside its bounds, or a gap whose ends aren't its own values at those places. It does so before it
-  gives any value, and accepts any other report. Excuses play no part.
+  outside its bounds, or a gap whose ends aren't its own values at those places. It does so before
+  it gives any value, and accepts any other report. Excuses play no part.
 - Series that are numbered alike and have the same bounds accept each other's reports, and README.md
   has to give that limit.
 - Each series has its own copy of a table that its stepping functions hold, unless that's `Frozen`.

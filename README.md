@@ -54,9 +54,9 @@ place `n`, and `place_of(value)` returns one of these:
 and the ends of the ranges that you give.
 
 ### Sharing a table
-If your stepping functions hold a table, such as a calendar, each series gets its own copy of it, and
-so does each call of `missing_values`. With a table of 10,000 names, 2,000 series take 2.3 GB, or
-twice that if both functions hold all of it. Put the table in a `Frozen`, and they all share one.
+If your stepping functions hold a table, such as a calendar, each series gets its own copy of it,
+and so does each call of `missing_values`. With a table of 10,000 names, 2,000 series take 2.3 GB,
+or twice that if both functions hold all of it. Put the table in a `Frozen`, and they all share one.
 This takes under 15 MB:
 
 ```stet
@@ -124,13 +124,14 @@ for name, expected in series_by_name {
 }
 ```
 
-**Series that are numbered alike and have the same bounds can't be told apart,** as with two cameras'
-rolls. If you give one the other's report, you get the other's missing values, and no error.
+**Series that are numbered alike and have the same bounds can't be told apart,** as with two
+cameras' rolls. If you give one the other's report, you get the other's missing values, and no
+error.
 
-Each call first checks the report's bounds, and both ends of every gap, which takes work in step with
-its stretches. After that, a missing value is only made when you reach it, so you can leave the loop
-early however wide the gaps are. `.list()` holds them all, so look at `report.count(:missing)` first
-if there may be many.
+Each call first checks the report's bounds, and both ends of every gap, which takes work in step
+with its stretches. After that, a missing value is only made when you reach it, so you can leave the
+loop early however wide the gaps are. `.list()` holds them all, so look at `report.count(:missing)`
+first if there may be many.
 
 A series numbers its accepted excuses from 0, both kinds together, and `expected.ledger` lists them
 in that order. Of the excuses that cover a value, one *governs* it: a void outranks a plain one, and
@@ -185,8 +186,8 @@ Of `missing_values`:
 - It still accepts that report after it has had more excuses.
 - It never accepts the audit of a series whose first or last expected value differs from its own, in
   place or in value. A series that expects nothing differs from every one that expects something.
-- Any report is refused exactly when its stretches don't begin and end at this series' first and last
-  expected values, or it has a gap that's outside the bounds, or whose ends aren't this series'
+- Any report is refused exactly when its stretches don't begin and end at this series' first and
+  last expected values, or it has a gap that's outside the bounds, or whose ends aren't this series'
   values. Otherwise you get the values in that report's gaps, in order.
 
 Of the rest:
@@ -214,6 +215,8 @@ Of the rest:
   be reported as missing or excused, and is then no breach even if it was voided. Its item is a
   stray, unless it's also the value at another place. And if `value_at` gives one value for two
   places, `missing_values` can give it twice.
+- A value that isn't equal to itself, such as a NaN, can't be one of a series' values. If `value_at`
+  gives one, it's never present, and the series can refuse its own report.
 - An `:after` is taken on trust. If your `place_of` gives a wrong one for a bound or an end of an
   excuse, a lost value can go unreported, and the report can be clean.
 - The rule on what `value_at` is asked is proved for one sample `value_at`, with any `place_of`.
@@ -221,10 +224,10 @@ Of the rest:
   that its methods read it rightly.
 
 ## What's only tested
-- That a program that uses the package can be released, and then gives the right answers. The scripts
-  in test/ add it to fresh programs, and release them. They include both whole examples above, and one that
-  makes every call, for five kinds of values and names, with and without claims of its own. For
-  texts, it's also released under `must not panic` and `must terminate`.
+- That a program that uses the package can be released, and then gives the right answers. The
+  scripts in test/ add it to fresh programs, and release them. They include both whole examples
+  above, and one that makes every call, for five kinds of values and names, with and without claims
+  of its own. For texts, it's also released under `must not panic` and `must terminate`.
 - The running time. The scripts in test/ audit a million items and excuses in six shapes, call each
   of a report's methods on two million stretches, audit 2,000,000 items in 200,000 series in three
   shapes, and try gaps, excuses and voids of every power of two up to 2^60. Five more shapes have
@@ -232,5 +235,6 @@ Of the rest:
   million gaps, all of one gap of a hundred million, and the first of gaps as wide as 2^60. Each has
   20 s of CPU time, which catches work that grows with the square of the input, or with widths of
   millions, but not a slowdown of a few times.
-- Memory isn't even tested. The figures above were measured by hand.
 - The wording of a `RangeError`'s message.
+
+The figures for memory were measured by hand, and no test checks them.
