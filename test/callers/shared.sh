@@ -6,6 +6,9 @@ work=$(mktemp -d)
 trap 'rm -rf "$work"' EXIT
 status=0
 
+# Start with an empty cache, as a user does. A proof left from another run can hide a failure.
+export HOME=$work XDG_CACHE_HOME=$work/.cache
+
 # releases TITLE OUTPUT < PROGRAM
 # Puts the program in a fresh project that adds the package, releases it and compares what the
 # released program prints. If anything goes wrong, it says so and sets `status` to 1.
