@@ -71,11 +71,15 @@ internal fn divide(bounds: Span, arrived: [Int], excuses: [Span]) -> List<Run> {
   claim terminates
 
   var runs = List<Run>(), start = bounds.first, next_arrival = 0, next_excuse = 0
+  spec var passes = 0
   loop {
-    // This limits the passes by the size of the input, where `bounds.last - start` wouldn't.
-    decreases 2 * (arrived.size + excuses.size)
-      - arrival_edges(arrived, next_arrival, start)
-      - excuse_edges(excuses, next_excuse, start)
+    // A user's `must terminate` needs a measure that `stet check` can prove without the claims.
+    decreases bounds.last - start
+
+    // This limits the passes by the size of the input, where that measure doesn't.
+    invariant runs.size <= passes <= 2 * (arrived.size + excuses.size)
+    invariant passes
+      <= arrival_edges(arrived, next_arrival, start) + excuse_edges(excuses, next_excuse, start)
 
     invariant bounds.has(start) and are_joined(runs)
     invariant if runs.size == 0 {
@@ -85,8 +89,6 @@ internal fn divide(bounds: Span, arrived: [Int], excuses: [Span]) -> List<Run> {
     }
 
     invariant runs.sum(run => run.span.last - run.span.first + 1) == start - bounds.first
-    invariant runs.size
-      <= arrival_edges(arrived, next_arrival, start) + excuse_edges(excuses, next_excuse, start)
     invariant every j in 0..runs.size {
       every i in 0..j { runs[i].span.last < runs[j].span.first }
     }
@@ -111,6 +113,7 @@ internal fn divide(bounds: Span, arrived: [Int], excuses: [Span]) -> List<Run> {
     append(edit runs, run)
     if run.span.last == bounds.last { return runs }
     start = run.span.last + 1
+    spec passes += 1
   }
 }
 
