@@ -225,9 +225,10 @@ Of the rest:
 
 ## What's only tested
 - That a program that uses the package can be released, and then gives the right answers. The
-  scripts in test/ add it to fresh programs, and release them. They include both whole examples
-  above, and one that makes every call, for five kinds of values and names, with and without claims
-  of its own. For texts, it's also released under `must not panic` and `must terminate`.
+  scripts in test/ and slow/ add it to fresh programs, and release them. They include both whole
+  examples above, and one that makes every call, for five kinds of values and names, with and
+  without claims of its own. For texts, it's also released under `must not panic` and `must
+  terminate`.
 - The running time. The scripts in test/ audit a million items and excuses in six shapes, call each
   of a report's methods on two million stretches, audit 2,000,000 items in 200,000 series in three
   shapes, and try gaps, excuses and voids of every power of two up to 2^60. Five more shapes have

@@ -7,9 +7,4 @@ for kind in whole_numbers texts records tables dates; do
   releases "$kind" "$answers" < <(without_claims $kind)
 done
 
-# These lines cover the package's code too.
-for line in "must not panic" "must terminate"; do
-  releases "texts, with \`$line\`" "$answers" < <(echo "$line"; without_claims texts)
-done
-
 exit $status

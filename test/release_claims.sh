@@ -1,16 +1,9 @@
 #!/bin/bash
-# Releases a program that has claims on every call, for values and names of different kinds. Each
-# release proves the package's claims again, for that program's types and stepping functions.
+# Releases a program that has claims on every call. That proves the package's claims again, for the
+# program's own types and stepping functions. slow/release_claims.sh tries more kinds of them.
 . test/callers/shared.sh
 . test/callers/every_call.sh
 
-for kind in whole_numbers texts records; do
-  releases "$kind" "$answers" < <(with_claims $kind)
-done
-
-# These steppings can panic.
-for kind in tables dates; do
-  releases "$kind" "$answers" < <(with_claims $kind | grep -v 'claim never panics')
-done
+releases records "$answers" < <(with_claims records)
 
 exit $status
