@@ -29,6 +29,8 @@ fn Series.find_breaches(
     invariant start == 0
       or start == arrivals.size
       or arrivals[start - 1].place < arrivals[start].place
+
+    // Each breach so far is a real one, and began before `start`.
     invariant every breach in breaches { is_breach_among(@ledger, items, arrivals, breach) }
     invariant every breach in breaches {
       any i in 0..start { breach.indexes.first() == arrivals[i].index }

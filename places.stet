@@ -81,6 +81,7 @@ internal fn divide(bounds: Span, arrived: [Int], excuses: [Span]) -> List<Run> {
     invariant passes
       <= arrival_edges(arrived, next_arrival, start) + excuse_edges(excuses, next_excuse, start)
 
+    // The runs so far go from the first bound to just before `start`.
     invariant bounds.has(start) and are_joined(runs)
     invariant if runs.size == 0 {
       start == bounds.first
@@ -93,15 +94,12 @@ internal fn divide(bounds: Span, arrived: [Int], excuses: [Span]) -> List<Run> {
       every i in 0..j { runs[i].span.last < runs[j].span.first }
     }
 
+    // They have the right statuses, and only what's wholly before `start` has been passed over.
     invariant every run in runs { is_right(run, arrived, excuses) }
     invariant every i in 0..next_arrival { arrived[i] < start }
     invariant every i in 0..next_excuse { excuses[i].last < start }
 
-    while next_arrival < arrived.size and arrived[next_arrival] < start {
-      invariant every i in 0..next_arrival { arrived[i] < start }
-
-      next_arrival += 1
-    }
+    while next_arrival < arrived.size and arrived[next_arrival] < start { next_arrival += 1 }
 
     while next_excuse < excuses.size and excuses[next_excuse].last < start {
       invariant every i in 0..next_excuse { excuses[i].last < start }

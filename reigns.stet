@@ -50,6 +50,7 @@ fn find_reigns(bounds: Span, ledger: [Excuse], covers: [Cover]) -> List<Reign> {
 
     reign = Reign { span: Span { first: start, last }, governor: leader?.number }
     prove every place in start..=last { governor(ledger, place) == reign.governor } by {
+      // No excuse begins inside the reign, so none can outrank the leader there.
       the_leader_governs(ledger, covers, next, contenders.items(), leader, start, place)
     }
 
