@@ -146,3 +146,13 @@ test "a bound that place_of puts between two steps is taken on trust" {
   report = Series(stepping, (1, 31), (2, 28)).audit([(1, 31)])
   expect ends(report.stretches) == [((1, 31), (1, 31))] and report.is_clean()
 }
+
+test "a misspelled item is out of bounds if its place is, and otherwise off the step" {
+  report = Series(invoices(), "INV-001", "INV-003").audit(["INV-7", "INV-3"])
+  expect report.strays == [
+    Stray { value: "INV-7", index: 0, reason: :out_of_bounds },
+    Stray { value: "INV-3", index: 1, reason: :off_step },
+  ]
+
+  expect report.count(:missing) == 3
+}

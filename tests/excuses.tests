@@ -1,5 +1,5 @@
 import series { IdleExcuse, Report, Series, Span }
-import ./helpers { ends, integers, invoices, multiples_of, rounded_multiples_of }
+import ./helpers { ends, explained, integers, invoices, multiples_of, rounded_multiples_of, totals }
 
 test "excuses in any order are cut out of the gaps" {
   var expected = Series(integers(), 1, 20)
@@ -76,4 +76,24 @@ test "a program from before reasons can still read the excuses, and build a repo
   expected.excuse(5, 10)
   expect expected.excuses == [Span { first: 1, last: 2 }]
   expect Report<Int> { stretches: [], repeats: [], strays: [] }.is_clean()
+}
+
+test "a void outside the bounds changes nothing but the idle excuses" {
+  var expected = Series(integers(), 1, 10)
+  expected.excuse(2, 4)
+  expected.excuse(4, 7)
+  bare = expected.audit([5])
+
+  expected.void(20, 30, "typo")
+  ranked = expected.audit([5])
+
+  for report in [bare, ranked] {
+    expect ends(report.gaps()) == [(1, 1), (8, 10)]
+    expect explained(report) == [(2, 4, :plain, ""), (6, 7, :plain, "")]
+    expect totals(report) == [("", 5)]
+  }
+
+  expect bare.idle_excuses.is_empty()
+  expect ranked.idle_excuses == [IdleExcuse { number: 2, kind: :void, reason: "typo" }]
+  expect bare != ranked
 }

@@ -158,3 +158,15 @@ test "the values end at the largest Int, and stay ended" {
   expect values.next() is none
   expect values.next() is none
 }
+
+test "a copy of the values goes on from where it was made, by itself" {
+  expected = Series(integers(), 1, 6)
+  var original = expected.missing_values(expected.audit([3]))
+  expect original.next() == 1
+
+  var duplicate = copy original
+  for value in [2, 4, 5, 6] { expect original.next() == value }
+  expect original.next() is none
+  for value in [2, 4, 5, 6] { expect duplicate.next() == value }
+  expect duplicate.next() is none
+}

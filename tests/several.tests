@@ -45,3 +45,8 @@ test "every mixed item is accounted for exactly once, by its own series" (drawn:
 
   expect accounted == items.size
 }
+
+test "if no series is expected, every item is unknown" {
+  audits = audit_each(Map<Int, Series<Int>>(), [(1, 1), (2, 1)])
+  expect audits.reports.is_empty() and audits.unknown == [0, 1]
+}
