@@ -1,10 +1,8 @@
 #!/bin/bash
 # Releases a program that makes every call, for values and names of different kinds.
-. test/callers/shared.sh
-. test/callers/every_call.sh
-
-for kind in whole_numbers texts records tables dates; do
-  releases "$kind" "$answers" < <(without_claims $kind)
-done
-
-exit $status
+exec test/callers/every_call/release.sh \
+  "ordinary without_claims whole_numbers" \
+  "ordinary without_claims texts" \
+  "ordinary without_claims records" \
+  "ordinary without_claims tables" \
+  "ordinary without_claims dates"

@@ -9,21 +9,27 @@ status=0
 # Start with an empty cache, as a user does. A proof left from another run can hide a failure.
 export HOME=$work XDG_CACHE_HOME=$work/.cache
 
-# releases TITLE OUTPUT < PROGRAM
-# Puts the program in a fresh project that adds the package, releases it and compares what the
-# released program prints. If anything goes wrong, it says so and sets `status` to 1.
-releases() {
-  caller=$(mktemp -d "$work/XXXXXX")
-  cat > "$caller/program"
+# Sets `src` to an empty folder, for the next caller's main.stet and any other files.
+new_caller() {
+  src=$(mktemp -d "$work/XXXXXX")/src
+  mkdir "$src"
+}
+
+# release_caller TITLE ANSWERS_FILE
+# Puts the files of `src` in a fresh project that adds the package, releases it and compares what
+# the released program prints. If anything goes wrong, it says so and sets `status` to 1.
+release_caller() {
+  local folder
+  folder=$(dirname "$src")
   if ! (
-    cd "$caller" && stet new project tool empty && cd project \
-      && stet add "$package" you/series && cp ../program src/main.stet \
+    cd "$folder" && stet new project tool empty && cd project \
+      && stet add "$package" you/series && cp "$src"/*.stet src/ \
       && stet release && out/main > ../printed
-  ) > "$caller/log" 2>&1; then
+  ) > "$folder/log" 2>&1; then
     echo "$1: failed"
-    cat "$caller/log"
+    cat "$folder/log"
     status=1
-  elif printf '%s\n' "$2" | diff - "$caller/printed"; then
+  elif diff "$2" "$folder/printed"; then
     echo "$1: right"
   else
     echo "$1: wrong"

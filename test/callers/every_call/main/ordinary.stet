@@ -1,0 +1,3 @@
+part calls, program, values
+
+fn main() { make_every_call() }

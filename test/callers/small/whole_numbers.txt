@@ -1,0 +1,1 @@
+[(3, 4), (6, 8), (10, 10)]
