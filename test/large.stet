@@ -2,13 +2,10 @@
 // hardest. Work that grew with the width of the gaps, or with the square of the input, would run
 // out of time.
 import series { Series }
-import ./timed { integers, passes }
+import /tests/whole_numbers { integers }
+import ./timed { count, exit_code, passes, shuffled }
 
-const count = 1_000_000
 const spacing = 9_000_000_000_000
-
-// Visits each number below count once, out of order, as 611_953 shares no factor with count.
-fn shuffled(index: Int) -> Int { index * 611_953 % count }
 
 fn scattered(index: Int) -> Int { shuffled(index) * spacing }
 
@@ -75,14 +72,12 @@ fn one_late_gap() -> Bool {
 }
 
 fn main() -> u8 {
-  results = [
+  exit_code([
     passes("items and excuses far apart", far_apart),
     passes("nested excuses over unbroken items", nested_excuses),
     passes("one value a million times", one_value),
     passes("each value twice", each_value_twice),
     passes("only strays", only_strays),
     passes("one gap after all the other stretches", one_late_gap),
-  ]
-
-  if results.has(false) { 1 } else { 0 }
+  ])
 }

@@ -1,7 +1,8 @@
 // Audits 200,000 series from 2,000,000 mixed items. Looking through the items for each series, or
 // through the series for each item, would run out of time.
 import series { Repeat, Report, Series, Stray, audit_each }
-import ./timed { integers, passes }
+import /tests/whole_numbers { integers }
+import ./timed { exit_code, passes }
 
 const series_count = 200_000
 const item_count = 2_000_000
@@ -54,11 +55,9 @@ fn all_unknown() -> Bool {
 }
 
 fn main() -> u8 {
-  results = [
+  exit_code([
     passes("items spread evenly", spread_evenly),
     passes("items all in one series", all_in_one_series),
     passes("items all unknown", all_unknown),
-  ]
-
-  if results.has(false) { 1 } else { 0 }
+  ])
 }

@@ -1,9 +1,8 @@
 // Goes through the missing values of large reports. Work that grew with the values that aren't
 // taken, or with the square of the number of gaps, would run out of time.
 import series { Series }
-import ./timed { integers, passes }
-
-const count = 1_000_000
+import /tests/whole_numbers { integers }
+import ./timed { count, exit_code, passes }
 
 // Whether the missing values are just the first `size` multiples of `step`, starting with 0.
 fn are_multiples(expected: Series<Int>, items: [Int], step: Int, size: Int) -> Bool {
@@ -44,11 +43,9 @@ fn every_width() -> Bool {
 }
 
 fn main() -> u8 {
-  results = [
+  exit_code([
     passes("two million gaps of one value", many_gaps),
     passes("one gap of a hundred million values", one_wide_gap),
     passes("the start of gaps of every width", every_width),
-  ]
-
-  if results.has(false) { 1 } else { 0 }
+  ])
 }

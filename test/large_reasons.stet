@@ -1,13 +1,10 @@
 // Audits a million excuses that have reasons, in the shapes that overlap the most. Comparing each
 // excuse with the others, or with each item or stretch that it covers, would run out of time.
 import series { Series, Total, audit_each }
-import ./timed { integers, passes }
+import /tests/whole_numbers { integers }
+import ./timed { count, exit_code, passes, shuffled }
 
-const count = 1_000_000
 const spacing = 4_000_000_000_000
-
-// Visits each number below count once, out of order, as 611_953 shares no factor with count.
-fn shuffled(index: Int) -> Int { index * 611_953 % count }
 
 fn nested(order: fn(Int) -> Int) -> Series<Int> {
   var expected = Series(integers(), 0, 2 * count)
@@ -75,13 +72,11 @@ fn breaches_in_each_series() -> Bool {
 }
 
 fn main() -> u8 {
-  results = [
+  exit_code([
     passes("nested reasons, the narrowest last", narrowest_last),
     passes("nested reasons, the widest last", widest_last),
     passes("staggered voids that are all breached", staggered_voids),
     passes("wide excuses that are all idle", all_idle),
     passes("breaches in each of many series", breaches_in_each_series),
-  ]
-
-  if results.has(false) { 1 } else { 0 }
+  ])
 }

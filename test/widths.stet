@@ -2,7 +2,8 @@
 // shortcut that visited each place of a series that's merely large, such as a bitmap, would be
 // skipped by the other scripts' enormous bounds, and would run out of time here.
 import series { ExcuseKind, Report, Series, audit_each }
-import ./timed { integers, passes }
+import /tests/whole_numbers { integers }
+import ./timed { exit_code, passes }
 
 const rounds = 5000
 
@@ -39,5 +40,5 @@ fn every_width() -> Bool {
 }
 
 fn main() -> u8 {
-  if passes("gaps and excuses of every width", every_width) { 0 } else { 1 }
+  exit_code([passes("gaps and excuses of every width", every_width)])
 }

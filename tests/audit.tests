@@ -1,5 +1,6 @@
 import series { Place, RangeError, Repeat, Series, Stepping, Stray }
-import ./helpers { ends, integers, invoices, multiples_of, rounded_multiples_of }
+import ./helpers { ends, invoices, multiples_of, rounded_multiples_of }
+import ./whole_numbers { integers }
 
 test "items in any order give unbroken stretches and gaps, out to the bounds" {
   report = Series(integers(), 1, 12).audit([8, 3, 4, 2, 9])

@@ -1,5 +1,6 @@
 import series { IdleExcuse, Report, Series, Span }
-import ./helpers { ends, explained, integers, invoices, multiples_of, rounded_multiples_of, totals }
+import ./helpers { ends, explained, invoices, multiples_of, rounded_multiples_of, totals }
+import ./whole_numbers { integers }
 
 test "excuses in any order are cut out of the gaps" {
   var expected = Series(integers(), 1, 20)

@@ -1,5 +1,5 @@
 import series { Report, Series }
-import ./helpers { integers }
+import ./whole_numbers { integers }
 
 // Its gaps are 1, 3 to 7, 9 to 11 and 13 to 15. The widest stretch is excused.
 fn sample() -> Report<Int> {

@@ -1,12 +1,6 @@
 // The steppings and shorthands that the tests share.
 import series { ExcuseKind, Place, Report, Stepping, Stretch }
 
-fn at(number: Int) -> Place { :at(number) }
-fn itself(place: Int) -> Int { place }
-
-// Every Int is its own place.
-pub fn integers() -> Stepping<Int> { Stepping { place_of: at, value_at: itself } }
-
 fn place_among_multiples(number: Int, step: Int) -> Place {
   place = number.floor_div(step)
   if number % step == 0 { :at(place) } else { :after(place) }

@@ -1,6 +1,7 @@
 import series { Place, Series, Stepping, WrongSeries, audit_each }
 import time { Date }
-import ./helpers { integers, invoices, multiples_of }
+import ./helpers { invoices, multiples_of }
+import ./whole_numbers { integers }
 
 fn missing<Value: Owned + Copy + Equal>(expected: Series<Value>, items: [Value]) -> List<Value> {
   expected.missing_values(expected.audit(items)).list()

@@ -3,7 +3,8 @@ import series {
   Breach, ExcuseKind, Explanation, IdleExcuse, Repeat, Series, Span, Status, Stray, Stretch, Total,
   WrongSeries,
 }
-import ./helpers { integers, multiples_of }
+import ./helpers { multiples_of }
+import ./whole_numbers { integers }
 
 // With so few numbers, items and excuses often meet.
 type Number = Int where -12 <= it <= 12

@@ -1,6 +1,7 @@
 // Series whose stepping functions are unusual, or break the rules that README.md gives for them.
 import series { Breach, Place, Repeat, Series, Stepping, WrongSeries }
-import ./helpers { ends, explained, integers }
+import ./helpers { ends, explained }
+import ./whole_numbers { integers }
 
 fn place_counting_down(number: Int) -> Place { :at(-number) }
 fn number_counting_down(place: Int) -> Int { -place }

@@ -1,5 +1,6 @@
 import series { Breach, IdleExcuse, Repeat, Series, Stray, audit_each }
-import ./helpers { ends, explained, integers, multiples_of, totals }
+import ./helpers { ends, explained, multiples_of, totals }
+import ./whole_numbers { integers }
 
 fn holiday_and_spoiled_pad() -> Series<Int> {
   var expected = Series(integers(), 1, 10)

@@ -1,5 +1,6 @@
 import series { Repeat, Series, Stray, audit_each }
-import ./helpers { ends, integers, multiples_of }
+import ./helpers { ends, multiples_of }
+import ./whole_numbers { integers }
 
 fn shops() -> Map<Text, Series<Int>> {
   Map.of_pairs([("north", Series(integers(), 1, 4)), ("south", Series(multiples_of(2), 2, 8))])
