@@ -15,7 +15,7 @@ part several
 part stepping
 
 // There's no `must` line here, since every user's release would then have to prove these guards
-// again for the user's own types, and would fail if it couldn't. finishes.stet rules out panics.
+// again for the user's own types, and would fail if it couldn't. A law in laws/ rules out panics.
 //
 // A user's own `must not panic` or `must terminate` does cover this code. Those can't be proved if
 // a `proved require` in the package leads to one of its ordinary functions, or a stepping function.

@@ -1,5 +1,4 @@
-// Laws about the harm that going through the missing values must never do, worded from the user's
-// side.
+// Laws about the harm that going through the missing values must never do.
 
 part of proved
 
@@ -59,26 +58,4 @@ pub proof fn excuses_never_get_a_report_refused(
   claim if earlier.audit(items) returns report { expected.missing_values(report) succeeds }
 
   gaps_are_the_series_own(earlier, items)
-}
-
-// The laws above are written in terms of these definitions, which are never compiled.
-
-// Tries each expected place in turn, and knows nothing of gaps.
-pub spec fn lost_places(expected: Series<Int>, items: [Int]) -> [Int] {
-  bounds = expected.bounds else return []
-  range_list(bounds.first, bounds.last + 1).filter(place => is_lost(expected, items, place))
-}
-
-// Whether `place_of` undoes `value_at` within the bounds.
-pub spec fn steps_agree(expected: Series<Int>) -> Bool {
-  every place: Int {
-    if is_expected(expected, place) {
-      expected.stepping.place_of(expected.stepping.value_at(place)) == :at(place)
-    }
-  }
-}
-
-pub spec fn was_let_off(expected: Series<Int>, value: Int) -> Bool {
-  expected.stepping.place_of(value) is :at(place)
-    and any excuse in expected.ledger { excuse.covers(place) }
 }

@@ -1,7 +1,7 @@
 // Laws about which places a user's `value_at` is asked about, so that it can safely overflow or
 // panic at any other. A claim can't name the calls of a stored function, so these watch a stand-in,
-// beside any `place_of`. The package's users can't import this file.
-import ./series { Place, Report, Series, Stepping, audit_each }
+// beside any `place_of`.
+import ../series { Place, Report, Series, Stepping, audit_each }
 
 fn watched_value_at(place: Int) -> Int { place }
 

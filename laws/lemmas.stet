@@ -1,4 +1,4 @@
-// The lemmas that the laws in proved.stet rest on.
+// The lemmas that the laws rest on.
 
 part of proved
 

@@ -1,4 +1,4 @@
-// Laws about the harm that reasons and voids must never do, worded from the user's side.
+// Laws about the harm that reasons and voids must never do.
 
 part of proved
 
@@ -150,17 +150,4 @@ pub proof fn a_useless_excuse_is_idle(expected: Series<Int>, items: [Int], numbe
       }
     }
   }
-}
-
-// The laws above are written in terms of these definitions, which are never compiled.
-
-pub spec fn takes_in(excuse: Excuse, place: Int) -> Bool {
-  excuse.places is some(span) and span.first <= place <= span.last
-}
-
-// Whether the excuse voids the expected value at this place, or lets off its absence.
-pub spec fn is_useful_at(expected: Series<Int>, items: [Int], excuse: Excuse, place: Int) -> Bool {
-  is_expected(expected, place)
-    and takes_in(excuse, place)
-    and (excuse.kind == :void or every value in items { not expected.is_value_at(place, value) })
 }

@@ -1,7 +1,6 @@
 // The other laws are about calls that return, so a call that panicked or hung would keep them all.
-// These say that none does, unless a user's stepping function does. The package's users can't
-// import this file.
-import ./series { Report, Series, Status, Stepping, audit_each }
+// These say that none does, unless a user's stepping function does.
+import ../series { Report, Series, Status, Stepping, audit_each }
 
 pub fn new_finishes(take stepping: Stepping<Int>, first: Int, last: Int) -> Series<Int> {
   claim never panics
