@@ -56,7 +56,7 @@ fn Series.sort_out(self, items: [Value]) -> (List<Arrival>, List<Stray<Value>>) 
 
 fn Series.stretches(self, arrived: [Int], covers: [Cover]) -> List<Stretch<Value>> {
   proved require arrived.sorted((a, b) => a < b)
-  proved require are_covers_of(@ledger, covers) and covers.size == @excuses.size
+  proved require are_covers_of(@ledger, covers) and covers.size == span_count(@ledger)
   claim @is_covered_by(result) and are_ascending(result)
   claim every stretch in result {
     @bounds is some(bounds) and is_within(stretch.places, bounds)
@@ -64,21 +64,28 @@ fn Series.stretches(self, arrived: [Int], covers: [Cover]) -> List<Stretch<Value
 
   claim result.sum(stretch => width(stretch)) == @expected_count()
   claim every stretch in result { @names_its_ends(stretch) }
-  claim result.size <= 2 * (arrived.size + @excuses.size) + 1
+  claim result.size <= 2 * (arrived.size + span_count(@ledger)) + 1
   claim every stretch in result {
     every place in stretch.places.first..=stretch.places.last {
-      stretch.status == places.status_at(place, arrived, @excuses)
+      stretch.status
+        == if arrived.has(place) {
+          :present
+        } else if is_covered(@ledger, place) {
+          :excused
+        } else {
+          :missing
+        }
     }
   }
 
   bounds = @bounds else return []
-  excuses = covers.map(cover => cover.span)
+  spans = covers.map(cover => cover.span)
 
   prove every place: Int {
-    places.is_excused(place, excuses) == places.is_excused(place, @excuses)
+    places.is_excused(place, spans) == is_covered(@ledger, place)
   }
 
-  places.divide(bounds, arrived, excuses).map(run => Stretch {
+  places.divide(bounds, arrived, spans).map(run => Stretch {
     status: run.status,
     first: @stepping.value_at(run.span.first),
     last: @stepping.value_at(run.span.last),

@@ -27,7 +27,7 @@ pub spec fn Series.expected_count(self) -> Int {
 
 pub spec fn Series.status_at(self, place: Int, items: [Value]) -> Status {
   if any value in items { @is_value_at(place, value) } { return :present }
-  if places.is_excused(place, @excuses) { :excused } else { :missing }
+  if is_covered(@ledger, place) { :excused } else { :missing }
 }
 
 // Whether the stretches run from one bound to the other, with no hole and no overlap, and each is
@@ -113,6 +113,11 @@ pub spec fn Excuse.covers(self, place: Int) -> Bool {
 
 pub spec fn is_covered(ledger: [Excuse], place: Int) -> Bool {
   any excuse in ledger { excuse.covers(place) }
+}
+
+// How many of the excuses take anything in.
+pub spec fn span_count(ledger: [Excuse]) -> Int {
+  ledger.count(excuse => excuse.places is not none)
 }
 
 // The number of the last void that covers the place, or else of the last plain excuse that does.

@@ -21,7 +21,7 @@ fn Series.add_excuse(edit self, kind: ExcuseKind, first: Value, last: Value, rea
   claim if succeeds { @has_added(old self, kind, first, last, reason) }
   claim if fails { identical(self, old self) }
   claim @bounds == old @bounds and identical(@stepping, old @stepping)
-  claim @excuses.size <= (old @excuses).size + 1
+  claim span_count(@ledger) <= span_count(old @ledger) + 1
 
   between = @stepping.span_between(first, last)
   @ledger.push(Excuse { kind, reason, places: between })
@@ -31,7 +31,7 @@ fn Series.add_excuse(edit self, kind: ExcuseKind, first: Value, last: Value, rea
 // Returns a cover for each excuse that takes anything in, sorted by their first places.
 fn sorted_covers(ledger: [Excuse]) -> List<Cover> {
   claim are_covers_of(ledger, result)
-  claim result.size == ledger.count(excuse => excuse.places is not none)
+  claim result.size == span_count(ledger)
 
   var covers = List<Cover>()
   for number, excuse in ledger {

@@ -31,12 +31,15 @@ pub type Series<Value: Owned + Copy + Equal> {
   pub readonly stepping: Stepping<Value>,
   // The places of the expected values, or none if both bounds fall between the same two steps.
   pub readonly bounds: Span?,
-  // Every accepted excuse, in the order given, so that its position is its number.
+  // Every accepted excuse, in the order given, so that its position is its number. The audit, its
+  // definitions and the laws all reason from this.
   pub readonly ledger: List<Excuse> = [],
-  // Just the places of those that take anything in. Programs older than the ledger may read this.
+  // A copy of the ledger's places, for users to read. It leaves out excuses that take in nothing.
+  // The package only keeps it up to date, and never reads it.
   pub readonly excuses: List<Span> = [],
 }
-  claim @excuses.size == @ledger.count(excuse => excuse.places is not none)
+  // So a user's claim about `excuses` follows from the package's claims about `ledger`.
+  claim @excuses.size == span_count(@ledger)
   claim every place: Int {
     places.is_excused(place, @excuses) == is_covered(@ledger, place)
   }
@@ -48,9 +51,7 @@ pub fn Series.new(take stepping: Stepping<Value>, first: Value, last: Value) -> 
   claim if fails error { error == (old stepping).why_refused(first, last) }
   claim if succeeds { (old stepping).is_span_between(first, last, result.bounds) }
   claim if succeeds {
-    identical(result.stepping, old stepping)
-      and result.excuses.size == 0
-      and result.ledger.size == 0
+    identical(result.stepping, old stepping) and result.ledger.size == 0
   }
 
   bounds = stepping.span_between(first, last)
@@ -65,15 +66,14 @@ pub fn Series.excuse(edit self, first: Value, last: Value, reason: Str = "") fai
   claim if succeeds { @has_added(old self, :plain, first, last, reason) }
   claim if fails { identical(self, old self) }
   claim every place: Int {
-    places.is_excused(place, @excuses)
-      == (places.is_excused(place, old @excuses)
-        or (succeeds and @stepping.is_between(first, last, place)))
+    is_covered(@ledger, place)
+      == (is_covered(old @ledger, place) or (succeeds and @stepping.is_between(first, last, place)))
   }
 
   claim @bounds == old @bounds and identical(@stepping, old @stepping)
 
   // However wide an excuse is, it adds no more to an audit's work than a narrow one.
-  claim @excuses.size <= (old @excuses).size + 1
+  claim span_count(@ledger) <= span_count(old @ledger) + 1
 
   @add_excuse(:plain, first, last, reason)
 }
@@ -85,7 +85,7 @@ pub fn Series.void(edit self, first: Value, last: Value, reason: Str = "") fails
   claim if succeeds { @has_added(old self, :void, first, last, reason) }
   claim if fails { identical(self, old self) }
   claim @bounds == old @bounds and identical(@stepping, old @stepping)
-  claim @excuses.size <= (old @excuses).size + 1
+  claim span_count(@ledger) <= span_count(old @ledger) + 1
 
   @add_excuse(:void, first, last, reason)
 }
@@ -102,7 +102,7 @@ pub fn Series.audit(self, items: [Value]) -> Report<Value> {
 
   claim result.stretches.sum(stretch => width(stretch)) == @expected_count()
   claim every stretch in result.stretches { @names_its_ends(stretch) }
-  claim result.stretches.size <= 2 * (items.size + @excuses.size) + 1
+  claim result.stretches.size <= 2 * (items.size + span_count(@ledger)) + 1
 
   // No stray or repeat is overlooked, and none is made up.
   claim @are_strays_of(items, result.strays)

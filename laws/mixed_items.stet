@@ -11,7 +11,7 @@ pub proof fn only_its_own_item_fills_a_gap(
 ) {
   require expected.has(name) and is_expected(expected[name], place)
   require not items.has((name, expected[name].stepping.value_at(place)))
-  require every span in expected[name].excuses { not span.has(place) }
+  require not has_excuse(expected[name], place)
   claim if audit_each(expected, items) returns audits {
     not audits.reports[name].is_clean() and holds(audits.reports[name].gaps(), place)
   }

@@ -37,7 +37,7 @@ pub proof fn no_gap_holds_an_item(expected: Series<Int>, items: [Int], place: In
 
 // Nor for one that they excused.
 pub proof fn no_gap_holds_an_excused_value(expected: Series<Int>, items: [Int], place: Int) {
-  require any span in expected.excuses { span.has(place) }
+  require has_excuse(expected, place)
   claim if expected.audit(items) returns report {
     every gap in report.gaps() { not gap.places.has(place) }
   }
@@ -49,7 +49,7 @@ pub proof fn no_gap_holds_an_excused_value(expected: Series<Int>, items: [Int], 
 pub proof fn a_lost_value_is_in_a_gap(expected: Series<Int>, items: [Int], place: Int) {
   require expected.bounds is some(bounds) and bounds.has(place)
   require not items.has(expected.stepping.value_at(place))
-  require every span in expected.excuses { not span.has(place) }
+  require not has_excuse(expected, place)
   claim if expected.audit(items) returns report {
     not report.is_clean() and any gap in report.gaps() { gap.places.has(place) }
   }
@@ -75,10 +75,18 @@ pub proof fn excused_holds_what_was_let_off(expected: Series<Int>, items: [Int],
     holds(report.excused(), place)
       == (is_expected(expected, place)
         and not items.has(expected.stepping.value_at(place))
-        and any span in expected.excuses { span.has(place) })
+        and has_excuse(expected, place))
   }
 
   each_list_holds_its_status(expected, items, place)
+}
+
+// These laws read the ledger. Whoever reads `excuses` instead finds the same places excused.
+pub proof fn excuses_agree_with_the_ledger(expected: Series<Int>, place: Int) {
+  claim (any span in expected.excuses { span.has(place) }) == has_excuse(expected, place)
+
+  // The claim on the type is in these terms.
+  prove series.is_covered(expected.ledger, place) == has_excuse(expected, place)
 }
 
 // Whoever removes the copies that a repeat names has found them all, and has touched nothing else.

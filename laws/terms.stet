@@ -26,11 +26,9 @@ pub spec fn none_is_lost(expected: Series<Int>, items: [Int]) -> Bool {
 
 // Whether the value at this place is expected, isn't excused, and didn't arrive.
 pub spec fn is_lost(expected: Series<Int>, items: [Int], place: Int) -> Bool {
-  is_expected(expected, place)
-    and (every span in expected.excuses { not span.has(place) })
-    and every value in items {
-      not (belongs(expected, value) and expected.stepping.place_of(value) == :at(place))
-    }
+  is_expected(expected, place) and not has_excuse(expected, place) and every value in items {
+    not (belongs(expected, value) and expected.stepping.place_of(value) == :at(place))
+  }
 }
 
 pub spec fn none_is_voided(expected: Series<Int>, items: [Int]) -> Bool {
@@ -58,6 +56,11 @@ pub spec fn takes_in(excuse: Excuse, place: Int) -> Bool {
   excuse.places is some(span) and span.first <= place <= span.last
 }
 
+// Whether an excuse of either kind takes in this place.
+pub spec fn has_excuse(expected: Series<Int>, place: Int) -> Bool {
+  any excuse in expected.ledger { takes_in(excuse, place) }
+}
+
 // Whether the excuse voids the expected value at this place, or lets off its absence.
 pub spec fn is_useful_at(expected: Series<Int>, items: [Int], excuse: Excuse, place: Int) -> Bool {
   is_expected(expected, place)
@@ -81,6 +84,5 @@ pub spec fn steps_agree(expected: Series<Int>) -> Bool {
 }
 
 pub spec fn was_let_off(expected: Series<Int>, value: Int) -> Bool {
-  expected.stepping.place_of(value) is :at(place)
-    and any excuse in expected.ledger { excuse.covers(place) }
+  expected.stepping.place_of(value) is :at(place) and has_excuse(expected, place)
 }

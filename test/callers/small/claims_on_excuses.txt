@@ -1,0 +1,1 @@
+1 excuse, 2 missing
