@@ -11,7 +11,7 @@ pub data Excuse { kind: ExcuseKind, reason: Text, places: Span? }
 // Whether the excuse is plain, and has no reason.
 fn is_bare(excuse: Excuse) -> Bool { excuse.kind == :plain and excuse.reason == "" }
 
-// Consecutive places, and the number of an excuse for them.
+// All the places that one excuse takes in, and that excuse's number.
 type Cover { span: Span, number: Size }
 
 fn Series.add_excuse(edit self, kind: ExcuseKind, first: Value, last: Value, reason: Str)

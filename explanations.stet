@@ -2,38 +2,43 @@
 
 part of series
 
+// An explanation that has no values yet. It takes its kind and reason from the excuse with this
+// number, which governs its first place.
+type Draft { span: Span, number: Size }
+
 // Divides the excused stretches wherever the governing kind or reason changes.
 fn Series.explain(self, reigns: [Reign], stretches: [Stretch<Value>]) -> List<Explanation<Value>> {
   proved require @bounds is some(bounds) and are_reigns_of(bounds, @ledger, reigns)
   proved require @can_explain(stretches)
-  claim are_runs_of(stretches, result)
-  claim every run in result { @is_true(run) }
+  claim are_explanations_of(stretches, result)
+  claim every explanation in result { @is_true(explanation) }
 
-  var runs = List<Cover>()
+  var drafts = List<Draft>()
   for at, stretch in stretches {
-    invariant every run in runs { @bounds is some(bounds) and is_within(run.span, bounds) }
-    invariant every run in runs {
+    invariant every draft in drafts { @bounds is some(bounds) and is_within(draft.span, bounds) }
+    invariant every draft in drafts {
       at > 0
-        and run.span.last <= stretches[at - 1].places.last
-        and (run.span.last < stretches[at - 1].places.last or stretches[at - 1].status == :excused)
+        and draft.span.last <= stretches[at - 1].places.last
+        and (draft.span.last < stretches[at - 1].places.last
+          or stretches[at - 1].status == :excused)
     }
 
     invariant every place: Int {
-      is_in_a_run(runs, place) == is_excused_in(stretches[..at], place)
+      is_drafted(drafts, place) == is_excused_in(stretches[..at], place)
     }
 
-    invariant runs.sum(run => length(run.span))
+    invariant drafts.sum(draft => length(draft.span))
       == stretches[..at].sum(done => size_if(:excused, done))
 
-    if stretch.status == :excused { add_runs(edit runs, @ledger, reigns, stretch.places) }
+    if stretch.status == :excused { add_drafts(edit drafts, @ledger, reigns, stretch.places) }
   }
 
-  runs.map(run => Explanation {
-    kind: @ledger[run.number].kind,
-    reason: @ledger[run.number].reason,
-    first: @stepping.value_at(run.span.first),
-    last: @stepping.value_at(run.span.last),
-    places: run.span,
+  drafts.map(draft => Explanation {
+    kind: @ledger[draft.number].kind,
+    reason: @ledger[draft.number].reason,
+    first: @stepping.value_at(draft.span.first),
+    last: @stepping.value_at(draft.span.last),
+    places: draft.span,
   })
 }
 
@@ -43,16 +48,16 @@ fn Series.explain_bare(self, stretches: [Stretch<Value>]) -> List<Explanation<Va
   proved require stretches.size == 0
     or every excuse in @ledger { excuse.kind == :plain and excuse.reason == "" }
 
-  claim are_runs_of(stretches, result)
-  claim every run in result { is_bare_copy(@ledger, stretches, run) }
+  claim are_explanations_of(stretches, result)
+  claim every explanation in result { is_bare_copy(@ledger, stretches, explanation) }
 
   var explanations = List<Explanation<Value>>()
   explanations.reserve(stretches.count(stretch => stretch.status == :excused))
   for at, stretch in stretches {
-    invariant every run in explanations {
+    invariant every explanation in explanations {
       at > 0
-        and run.places.last <= stretches[at - 1].places.last
-        and (run.places.last < stretches[at - 1].places.last
+        and explanation.places.last <= stretches[at - 1].places.last
+        and (explanation.places.last < stretches[at - 1].places.last
           or stretches[at - 1].status == :excused)
     }
 
@@ -70,54 +75,55 @@ fn Series.explain_bare(self, stretches: [Stretch<Value>]) -> List<Explanation<Va
   explanations
 }
 
-// Adds the runs of one excused stretch. Each has the number of its first place's governor.
-fn add_runs(edit runs: List<Cover>, ledger: [Excuse], reigns: [Reign], excused: Span) {
+// Adds the drafts of one excused stretch.
+fn add_drafts(edit drafts: List<Draft>, ledger: [Excuse], reigns: [Reign], excused: Span) {
   proved require are_consecutive(reigns) and every reign in reigns { is_rightful(reign, ledger) }
   proved require reigns[0].span.first <= excused.first
     and excused.last <= reigns[reigns.size - 1].span.last
   proved require every place in excused.first..=excused.last { is_covered(ledger, place) }
-  proved require are_runs(ledger, runs) and every run in runs { run.span.last + 1 < excused.first }
-  claim are_runs(ledger, runs)
-  claim every run in runs { (old runs).has(run) or is_within(run.span, excused) }
+  proved require are_drafts(ledger, drafts)
+    and every draft in drafts { draft.span.last + 1 < excused.first }
+  claim are_drafts(ledger, drafts)
+  claim every draft in drafts { (old drafts).has(draft) or is_within(draft.span, excused) }
   claim every place: Int {
-    is_in_a_run(runs, place)
-      == (is_in_a_run(old runs, place) or excused.first <= place <= excused.last)
+    is_drafted(drafts, place)
+      == (is_drafted(old drafts, place) or excused.first <= place <= excused.last)
   }
 
-  claim runs.sum(run => length(run.span))
-    == (old runs).sum(run => length(run.span)) + length(excused)
+  claim drafts.sum(draft => length(draft.span))
+    == (old drafts).sum(draft => length(draft.span)) + length(excused)
   claim never panics
   claim terminates
 
   var start = excused.first
   loop {
     decreases excused.last - start
-    invariant excused.has(start) and are_runs(ledger, runs)
-    invariant every run in runs { run.span.last < start }
-    invariant every run in runs { (old runs).has(run) or is_within(run.span, excused) }
+    invariant excused.has(start) and are_drafts(ledger, drafts)
+    invariant every draft in drafts { draft.span.last < start }
+    invariant every draft in drafts { (old drafts).has(draft) or is_within(draft.span, excused) }
     invariant if start == excused.first {
-      runs == old runs
+      drafts == old drafts
     } else {
-      runs.size > 0
-        and runs[runs.size - 1].span.last == start - 1
-        and runs[runs.size - 1].span.first >= excused.first
+      drafts.size > 0
+        and drafts[drafts.size - 1].span.last == start - 1
+        and drafts[drafts.size - 1].span.first >= excused.first
     }
 
     invariant every place: Int {
-      is_in_a_run(runs, place) == (is_in_a_run(old runs, place) or excused.first <= place < start)
+      is_drafted(drafts, place) == (is_drafted(old drafts, place) or excused.first <= place < start)
     }
 
-    invariant runs.sum(run => length(run.span))
-      == (old runs).sum(run => length(run.span)) + start - excused.first
+    invariant drafts.sum(draft => length(draft.span))
+      == (old drafts).sum(draft => length(draft.span)) + start - excused.first
 
     reign = reign_at(reigns, start)
     prove governor(ledger, start) == reign.governor
     number = reign.governor else panic("an excuse governs every excused place")
     last = min(reign.span.last, excused.last)
-    if start > excused.first and are_alike(ledger[runs[runs.size - 1].number], ledger[number]) {
-      runs[runs.size - 1].span.last = last
+    if start > excused.first and are_alike(ledger[drafts[drafts.size - 1].number], ledger[number]) {
+      drafts[drafts.size - 1].span.last = last
     } else {
-      runs.push(Cover { span: Span { first: start, last }, number })
+      drafts.push(Draft { span: Span { first: start, last }, number })
     }
 
     if last == excused.last { return }
@@ -130,7 +136,8 @@ fn are_alike(a: Excuse, b: Excuse) -> Bool { a.kind == b.kind and a.reason == b.
 fn add_up<Value>(explanations: [Explanation<Value>]) -> List<Total> {
   claim result.map(total => total.reason) == reasons_in(explanations)
   claim every total in result { total.count == count_for(explanations, total.reason) }
-  claim result.sum(total => total.count) == explanations.sum(run => length(run.places))
+  claim result.sum(total => total.count)
+    == explanations.sum(explanation => length(explanation.places))
 
   var counts = Map<Text, i128>()
   for at, explanation in explanations {
@@ -140,7 +147,8 @@ fn add_up<Value>(explanations: [Explanation<Value>]) -> List<Total> {
       (counts.get(reason) else 0) == count_for(explanations[..at], reason)
     }
 
-    invariant counts.values().sum() == explanations[..at].sum(run => length(run.places))
+    invariant counts.values().sum()
+      == explanations[..at].sum(explanation => length(explanation.places))
 
     counts.get_or_insert(explanation.reason, 0) += explanation.size()
   }
@@ -165,19 +173,19 @@ spec fn Series.can_explain(self, stretches: [Stretch<Value>]) -> Bool {
 spec fn is_bare_copy<Value>(
   ledger: [Excuse],
   stretches: [Stretch<Value>],
-  run: Explanation<Value>,
+  explanation: Explanation<Value>,
 ) -> Bool {
   (any stretch in stretches {
-    run.places == stretch.places
-      and identical(run.first, stretch.first)
-      and identical(run.last, stretch.last)
+    explanation.places == stretch.places
+      and identical(explanation.first, stretch.first)
+      and identical(explanation.last, stretch.last)
   })
-    and every place in run.places.first..=run.places.last {
-      is_governed_by(ledger, place, run.kind, run.reason)
+    and every place in explanation.places.first..=explanation.places.last {
+      is_governed_by(ledger, place, explanation.kind, explanation.reason)
     }
 }
 
-spec fn are_runs_of<Value>(
+spec fn are_explanations_of<Value>(
   stretches: [Stretch<Value>],
   explanations: [Explanation<Value>],
 ) -> Bool {
@@ -185,28 +193,28 @@ spec fn are_runs_of<Value>(
     and (every place: Int {
       is_explained(explanations, place) == is_excused_in(stretches, place)
     })
-    and explanations.sum(run => length(run.places))
+    and explanations.sum(explanation => length(explanation.places))
       == stretches.sum(stretch => size_if(:excused, stretch))
 }
 
-spec fn is_in_a_run(runs: [Cover], place: Int) -> Bool {
-  any run in runs { run.span.first <= place <= run.span.last }
+spec fn is_drafted(drafts: [Draft], place: Int) -> Bool {
+  any draft in drafts { draft.span.first <= place <= draft.span.last }
 }
 
-// Whether each run is governed throughout by excuses like its own, and they're in order and as wide
-// as possible.
-spec fn are_runs(ledger: [Excuse], runs: [Cover]) -> Bool {
-  (every run in runs {
-    run.number < ledger.size and every place in run.span.first..=run.span.last {
-      is_governed_by(ledger, place, ledger[run.number].kind, ledger[run.number].reason)
+// Whether each draft is governed throughout by excuses like its own, and they're in order and as
+// wide as possible.
+spec fn are_drafts(ledger: [Excuse], drafts: [Draft]) -> Bool {
+  (every draft in drafts {
+    draft.number < ledger.size and every place in draft.span.first..=draft.span.last {
+      is_governed_by(ledger, place, ledger[draft.number].kind, ledger[draft.number].reason)
     }
   })
-    and every j, later in runs {
+    and every j, later in drafts {
       every i in 0..j {
-        runs[i].span.last < later.span.first
-          and (runs[i].span.last + 1 < later.span.first
-            or ledger[runs[i].number].kind != ledger[later.number].kind
-            or ledger[runs[i].number].reason != ledger[later.number].reason)
+        drafts[i].span.last < later.span.first
+          and (drafts[i].span.last + 1 < later.span.first
+            or ledger[drafts[i].number].kind != ledger[later.number].kind
+            or ledger[drafts[i].number].reason != ledger[later.number].reason)
       }
     }
 }

@@ -19,7 +19,8 @@ pub fn Span.size(self) -> i128 { i128(@last) - @first + 1 }
 
 pub type Status = present | excused | missing
 
-// Consecutive places that have the same status.
+// Consecutive places that have the same status. An audit adds the values at its ends to make a
+// Stretch.
 pub data Run { status: Status, span: Span }
 
 // Whether each run starts just after the one before it, and has another status.

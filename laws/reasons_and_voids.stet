@@ -6,13 +6,14 @@ part of proved
 // away.
 pub proof fn each_excused_value_is_explained_once(expected: Series<Int>, items: [Int], place: Int) {
   claim if expected.audit(items) returns report {
-    (any run in report.explanations { run.places.has(place) }) == holds(report.excused(), place)
+    (any explanation in report.explanations { explanation.places.has(place) })
+      == holds(report.excused(), place)
   }
 
   claim if expected.audit(items) returns report {
-    every j, run in report.explanations {
+    every j, explanation in report.explanations {
       every i in 0..j {
-        not (run.places.has(place) and report.explanations[i].places.has(place))
+        not (explanation.places.has(place) and report.explanations[i].places.has(place))
       }
     }
   }
@@ -30,21 +31,23 @@ pub proof fn totals_add_up(expected: Series<Int>, items: [Int]) {
 // No reason is made up or taken from a neighbor, and a voided value never looks free to use.
 pub proof fn an_explanation_was_really_given(expected: Series<Int>, items: [Int], place: Int) {
   claim if expected.audit(items) returns report {
-    every run in report.explanations {
-      if run.places.has(place) {
-        (run.kind == :void)
+    every explanation in report.explanations {
+      if explanation.places.has(place) {
+        (explanation.kind == :void)
             == (any excuse in expected.ledger { excuse.kind == :void and takes_in(excuse, place) })
           and any excuse in expected.ledger {
-            takes_in(excuse, place) and excuse.kind == run.kind and excuse.reason == run.reason
+            takes_in(excuse, place)
+              and excuse.kind == explanation.kind
+              and excuse.reason == explanation.reason
           }
       }
     }
   }
 
   if expected.audit(items) returns report {
-    prove every run in report.explanations {
-      if run.places.has(place) {
-        series.is_governed_by(expected.ledger, place, run.kind, run.reason)
+    prove every explanation in report.explanations {
+      if explanation.places.has(place) {
+        series.is_governed_by(expected.ledger, place, explanation.kind, explanation.reason)
       }
     }
   }

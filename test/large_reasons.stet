@@ -31,7 +31,7 @@ fn narrowest_last() -> Bool {
 
 fn widest_last() -> Bool {
   report = nested(index => count - 1 - index).audit([])
-  report.explanations.map(run => run.size()) == [2 * count + 1]
+  report.explanations.map(explanation => explanation.size()) == [2 * count + 1]
     and report.explanations[0].reason == "0"
     and report.idle_excuses.is_empty()
 }

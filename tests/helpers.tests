@@ -31,7 +31,9 @@ pub fn ends<Value: Owned + Copy>(stretches: [Stretch<Value>]) -> List<(Value, Va
 }
 
 pub fn explained(report: Report<Int>) -> List<(Int, Int, ExcuseKind, Text)> {
-  report.explanations.map(run => (run.first, run.last, run.kind, run.reason))
+  report.explanations.map(
+    explanation => (explanation.first, explanation.last, explanation.kind, explanation.reason)
+  )
 }
 
 pub fn totals(report: Report<Int>) -> List<(Text, i128)> {

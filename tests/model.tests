@@ -324,8 +324,11 @@ test "a series at either end of Int has the same shape as one near 0" (
     expect report.stretches.map(stretch => (stretch.status, stretch.last - offset))
       == model.stretches().map(stretch => (stretch.status, stretch.last))
     expect expected.missing_values(report).map(value => value - offset) == model.missing_values()
-    expect report.explanations.map(run => (run.kind, run.reason, run.last - offset))
-      == model.explanations().map(run => (run.kind, run.reason, run.last))
+    expect report.explanations.map(
+      explanation => (explanation.kind, explanation.reason, explanation.last - offset)
+    )
+      == model.explanations()
+        .map(explanation => (explanation.kind, explanation.reason, explanation.last))
     expect report.breaches.map(breach => Breach { ..breach, value: breach.value - offset })
       == model.breaches()
     expect report.idle_excuses == model.idle_excuses()
