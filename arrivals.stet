@@ -1,4 +1,4 @@
-// The steps of an audit: sorting the items out, and finding their stretches and repeats.
+// Sorting the items out into strays and arrivals.
 
 part of series
 
@@ -54,86 +54,6 @@ fn Series.sort_out(self, items: [Value]) -> (List<Arrival>, List<Stray<Value>>) 
   (arrivals, strays)
 }
 
-fn Series.stretches(self, arrived: [Int], covers: [Cover]) -> List<Stretch<Value>> {
-  proved require arrived.sorted((a, b) => a < b)
-  proved require are_covers_of(@ledger, covers) and covers.size == span_count(@ledger)
-  claim @is_covered_by(result) and are_ascending(result)
-  claim every stretch in result {
-    @bounds is some(bounds) and is_within(stretch.places, bounds)
-  }
-
-  claim result.sum(stretch => width(stretch)) == @expected_count()
-  claim every stretch in result { @names_its_ends(stretch) }
-  claim result.size <= 2 * (arrived.size + span_count(@ledger)) + 1
-  claim every stretch in result {
-    every place in stretch.places.first..=stretch.places.last {
-      stretch.status
-        == if arrived.has(place) {
-          :present
-        } else if is_covered(@ledger, place) {
-          :excused
-        } else {
-          :missing
-        }
-    }
-  }
-
-  bounds = @bounds else return []
-  spans = covers.map(cover => cover.span)
-
-  prove every place: Int {
-    places.is_excused(place, spans) == is_covered(@ledger, place)
-  }
-
-  places.divide(bounds, arrived, spans).map(run => Stretch {
-    status: run.status,
-    first: @stepping.value_at(run.span.first),
-    last: @stepping.value_at(run.span.last),
-    places: run.span,
-  })
-}
-
-fn find_repeats<Value: Owned + Copy + Equal>(
-  items: [Value],
-  arrivals: [Arrival],
-) -> List<Repeat<Value>> {
-  proved require are_in_order(arrivals)
-  proved require every arrival in arrivals { arrival.index < items.size }
-  claim every repeat in result { is_repeat_among(items, arrivals, repeat) }
-  claim every j in 0..result.size {
-    every i in 0..j { comes_before(arrivals, result[i].indexes, result[j].indexes) }
-  }
-
-  claim every j in 0..arrivals.size {
-    every i in 0..j {
-      if arrivals[i].place == arrivals[j].place {
-        are_reported(result, arrivals[i].index, arrivals[j].index)
-      }
-    }
-  }
-
-  var repeats = List<Repeat<Value>>(), start = 0
-  while start < arrivals.size {
-    invariant start == 0
-      or start == arrivals.size
-      or arrivals[start - 1].place < arrivals[start].place
-
-    invariant every repeat in repeats {
-      any i in 0..start { repeat.indexes.first() == arrivals[i].index }
-    }
-
-    end = end_of_place(arrivals, start)
-    if end - start > 1 {
-      indexes = arrivals[start..end].map(arrival => arrival.index)
-      repeats.push(Repeat { value: items[indexes[0]], indexes })
-    }
-
-    start = end
-  }
-
-  repeats
-}
-
 // Returns the position just after the arrivals that have the same place as the one at `start`.
 fn end_of_place(arrivals: [Arrival], start: Int) -> Int {
   proved require 0 <= start < arrivals.size
@@ -148,20 +68,6 @@ fn end_of_place(arrivals: [Arrival], start: Int) -> Int {
 }
 
 // The claims above are written in terms of these definitions, which are never compiled.
-
-spec fn Series.is_in_bounds(self, place: Int) -> Bool {
-  @bounds is some(bounds) and bounds.first <= place <= bounds.last
-}
-
-spec fn is_within(span: Span, bounds: Span) -> Bool {
-  bounds.first <= span.first and span.last <= bounds.last
-}
-
-spec fn are_ascending<Value>(stretches: [Stretch<Value>]) -> Bool {
-  every j in 0..stretches.size {
-    every i in 0..j { stretches[i].places.last < stretches[j].places.first }
-  }
-}
 
 spec fn Series.are_arrivals_of(self, items: [Value], arrivals: [Arrival]) -> Bool {
   (every arrival in arrivals {
@@ -181,16 +87,6 @@ spec fn are_in_order(arrivals: [Arrival]) -> Bool {
       arrivals[i].place < arrivals[j].place
         or (arrivals[i].place == arrivals[j].place and arrivals[i].index < arrivals[j].index)
     }
-  }
-}
-
-spec fn is_repeat_among<Value: Equal>(
-  items: [Value],
-  arrivals: [Arrival],
-  repeat: Repeat<Value>,
-) -> Bool {
-  repeat.indexes.size > 1 and any start in 0..arrivals.size {
-    are_all_at(items, arrivals, repeat.value, repeat.indexes, start)
   }
 }
 

@@ -277,3 +277,19 @@ pub spec fn Series.are_the_idle(self, listed: [IdleExcuse], stretches: [Stretch<
       }
     }
 }
+
+// The rest are private. They're here because the claims of several steps use them.
+
+spec fn Series.is_in_bounds(self, place: Int) -> Bool {
+  @bounds is some(bounds) and bounds.first <= place <= bounds.last
+}
+
+spec fn is_within(span: Span, bounds: Span) -> Bool {
+  bounds.first <= span.first and span.last <= bounds.last
+}
+
+spec fn are_ascending<Value>(stretches: [Stretch<Value>]) -> Bool {
+  every j in 0..stretches.size {
+    every i in 0..j { stretches[i].places.last < stretches[j].places.first }
+  }
+}

@@ -10,9 +10,11 @@ part excuses
 part explanations
 part missing
 part reigns
+part repeats
 part report
 part several
 part stepping
+part stretches
 
 // There's no `must` line here, since every user's release would then have to prove these guards
 // again for the user's own types, and would fail if it couldn't. A law in laws/ rules out panics.
@@ -147,7 +149,7 @@ pub fn Series.audit(self, items: [Value]) -> Report<Value> {
   }
 
   covers = sorted_covers(@ledger)
-  stretches = @stretches(arrived, covers)
+  stretches = @find_stretches(arrived, covers)
 
   // Ranking the excuses can take several times as long as the rest, so it's only done if it
   // matters.
