@@ -14,14 +14,7 @@ fn Series.find_breaches(
     arrival.index < items.size and @is_in_bounds(arrival.place)
   }
 
-  claim every breach in result { is_breach_among(@ledger, items, arrivals, breach) }
-  claim every j in 0..result.size {
-    every i in 0..j { comes_before(arrivals, result[i].indexes, result[j].indexes) }
-  }
-
-  claim every arrival in arrivals {
-    if is_voided(@ledger, arrival.place) { is_named(result, arrival.index) }
-  }
+  claim are_breaches_among(@ledger, items, arrivals, result)
 
   var breaches = List<Breach<Value>>(), start = 0
   while start < arrivals.size {
@@ -61,6 +54,24 @@ fn Series.find_breaches(
 
 // The claims above are written in terms of these definitions, which are never compiled.
 
+// Whether each breach is a real one, they're in order, and no voided arrival is left out.
+spec fn are_breaches_among<Value: Equal>(
+  ledger: [Excuse],
+  items: [Value],
+  arrivals: [Arrival],
+  breaches: [Breach<Value>],
+) -> Bool {
+  (every breach in breaches { is_breach_among(ledger, items, arrivals, breach) })
+    and (every j in 0..breaches.size {
+      every i in 0..j {
+        comes_before(arrivals, breaches[i].indexes, breaches[j].indexes)
+      }
+    })
+    and every arrival in arrivals {
+      if is_voided(ledger, arrival.place) { is_named(breaches, arrival.index) }
+    }
+}
+
 spec fn is_breach_among<Value: Equal>(
   ledger: [Excuse],
   items: [Value],
@@ -88,17 +99,7 @@ proof fn breaches_are_right<Value: Owned + Copy + Equal>(
   breaches: [Breach<Value>],
 ) {
   require are_in_order(arrivals) and expected.are_arrivals_of(items, arrivals)
-  require every breach in breaches { is_breach_among(expected.ledger, items, arrivals, breach) }
-  require every arrival in arrivals {
-    if is_voided(expected.ledger, arrival.place) { is_named(breaches, arrival.index) }
-  }
-
-  require every j in 0..breaches.size {
-    every i in 0..j {
-      comes_before(arrivals, breaches[i].indexes, breaches[j].indexes)
-    }
-  }
-
+  require are_breaches_among(expected.ledger, items, arrivals, breaches)
   claim every breach in breaches { expected.is_breach_in(items, breach) }
   claim expected.are_breaches_in_order(breaches)
   claim every value in items {

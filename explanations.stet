@@ -42,12 +42,9 @@ fn Series.explain(self, reigns: [Reign], stretches: [Stretch<Value>]) -> List<Ex
   })
 }
 
-// Gives what `explain` would if every excuse is bare.
+// Gives what `explain` would if every excuse is bare, with no need to rank them.
 fn Series.explain_bare(self, stretches: [Stretch<Value>]) -> List<Explanation<Value>> {
-  proved require @can_explain(stretches)
-  proved require stretches.size == 0
-    or every excuse in @ledger { excuse.kind == :plain and excuse.reason == "" }
-
+  proved require @can_explain(stretches) and are_all_bare(@ledger)
   claim are_explanations_of(stretches, result)
   claim every explanation in result { is_bare_copy(@ledger, stretches, explanation) }
 
@@ -168,6 +165,12 @@ spec fn Series.can_explain(self, stretches: [Stretch<Value>]) -> Bool {
   }
 }
 
+// This spells out `is_bare` on purpose. A `proved require` mustn't call code that runs, for the
+// reason that series.stet gives.
+spec fn are_all_bare(ledger: [Excuse]) -> Bool {
+  every excuse in ledger { excuse.kind == :plain and excuse.reason == "" }
+}
+
 // Whether the explanation has the ends of one of the stretches, and its kind and reason govern all
 // of its places.
 spec fn is_bare_copy<Value>(
@@ -202,7 +205,8 @@ spec fn is_drafted(drafts: [Draft], place: Int) -> Bool {
 }
 
 // Whether each draft is governed throughout by excuses like its own, and they're in order and as
-// wide as possible.
+// wide as possible. This spells out `are_alike` on purpose. It checks the code that calls that, and
+// would otherwise share a slip in it.
 spec fn are_drafts(ledger: [Excuse], drafts: [Draft]) -> Bool {
   (every draft in drafts {
     draft.number < ledger.size and every place in draft.span.first..=draft.span.last {

@@ -143,32 +143,44 @@ pub fn Series.audit(self, items: [Value]) -> Report<Value> {
   claim @are_the_idle(result.idle_excuses, result.stretches)
 
   (arrivals, strays) = @sort_out(items)
-  arrived = arrivals.map(arrival => arrival.place)
-  prove every place: Int {
-    arrived.has(place) == any value in items { @is_value_at(place, value) }
-  }
-
   covers = sorted_covers(@ledger)
-  stretches = @find_stretches(arrived, covers)
-
-  // Ranking the excuses can take several times as long as the rest, so it's only done if it
-  // matters.
-  (explanations, breaches) = if @bounds is some(bounds) and not @ledger.all(is_bare) {
-    reigns = find_reigns(bounds, @ledger, covers)
-    (@explain(reigns, stretches), @find_breaches(reigns, items, arrivals))
-  } else {
-    (@explain_bare(stretches), List<Breach<Value>>())
-  }
-
+  stretches = @find_stretches(arrivals, covers)
+  (explanations, breaches) = @explain_and_find_breaches(items, arrivals, covers, stretches)
   proof breaches_are_right(self, items, arrivals, breaches)
 
-  Report {
-    repeats: find_repeats(items, arrivals),
-    strays,
-    idle_excuses: @idle_excuses(covers, stretches),
-    totals: add_up(explanations),
-    stretches,
-    explanations,
-    breaches,
+  repeats = find_repeats(items, arrivals)
+  idle_excuses = @idle_excuses(covers, stretches)
+  totals = add_up(explanations)
+  Report { stretches, repeats, strays, explanations, totals, breaches, idle_excuses }
+}
+
+// Returns the parts of a report that depend on which excuse governs each place.
+fn Series.explain_and_find_breaches(
+  self,
+  items: [Value],
+  arrivals: [Arrival],
+  covers: [Cover],
+  stretches: [Stretch<Value>],
+) -> (List<Explanation<Value>>, List<Breach<Value>>) {
+  proved require are_covers_of(@ledger, covers) and @can_explain(stretches)
+  proved require are_in_order(arrivals)
+  proved require every arrival in arrivals {
+    arrival.index < items.size and @is_in_bounds(arrival.place)
   }
+
+  claim are_explanations_of(stretches, result.0)
+  claim if every stretch in stretches { @names_its_ends(stretch) } {
+    every explanation in result.0 { @is_true(explanation) }
+  }
+
+  claim are_breaches_among(@ledger, items, arrivals, result.1)
+
+  // If nothing is expected, nothing is excused or arrives.
+  bounds = @bounds else return ([], [])
+
+  // Ranking can take several times as long as the rest of an audit, and bare excuses are all alike.
+  if @ledger.all(is_bare) { return (@explain_bare(stretches), []) }
+
+  reigns = find_reigns(bounds, @ledger, covers)
+  (@explain(reigns, stretches), @find_breaches(reigns, items, arrivals))
 }

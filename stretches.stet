@@ -2,8 +2,8 @@
 
 part of series
 
-fn Series.find_stretches(self, arrived: [Int], covers: [Cover]) -> List<Stretch<Value>> {
-  proved require arrived.sorted((a, b) => a < b)
+fn Series.find_stretches(self, arrivals: [Arrival], covers: [Cover]) -> List<Stretch<Value>> {
+  proved require are_in_order(arrivals)
   proved require are_covers_of(@ledger, covers) and covers.size == span_count(@ledger)
   claim @is_covered_by(result) and are_ascending(result)
   claim every stretch in result {
@@ -12,11 +12,11 @@ fn Series.find_stretches(self, arrived: [Int], covers: [Cover]) -> List<Stretch<
 
   claim result.sum(stretch => width(stretch)) == @expected_count()
   claim every stretch in result { @names_its_ends(stretch) }
-  claim result.size <= 2 * (arrived.size + span_count(@ledger)) + 1
+  claim result.size <= 2 * (arrivals.size + span_count(@ledger)) + 1
   claim every stretch in result {
     every place in stretch.places.first..=stretch.places.last {
       stretch.status
-        == if arrived.has(place) {
+        == if any arrival in arrivals { arrival.place == place } {
           :present
         } else if is_covered(@ledger, place) {
           :excused
@@ -27,7 +27,12 @@ fn Series.find_stretches(self, arrived: [Int], covers: [Cover]) -> List<Stretch<
   }
 
   bounds = @bounds else return []
+  arrived = arrivals.map(arrival => arrival.place)
   spans = covers.map(cover => cover.span)
+
+  prove every place: Int {
+    arrived.has(place) == any arrival in arrivals { arrival.place == place }
+  }
 
   prove every place: Int {
     places.is_excused(place, spans) == is_covered(@ledger, place)
