@@ -16,38 +16,33 @@ fn Series.find_breaches(
 
   claim are_breaches_among(@ledger, items, arrivals, result)
 
-  var breaches = List<Breach<Value>>(), start = 0
-  while start < arrivals.size {
-    decreases arrivals.size - start
-    invariant start == 0
-      or start == arrivals.size
-      or arrivals[start - 1].place < arrivals[start].place
-
-    // Each breach so far is a real one, and began before `start`.
+  var breaches = List<Breach<Value>>()
+  spec var done = 0
+  for_each_place(arrivals, here => {
+    // Each breach so far is a real one, and began among the arrivals that are done.
     invariant every breach in breaches { is_breach_among(@ledger, items, arrivals, breach) }
     invariant every breach in breaches {
-      any i in 0..start { breach.indexes.first() == arrivals[i].index }
+      any i in 0..done { breach.indexes.first() == arrivals[i].index }
     }
 
-    invariant every i in 0..start {
+    invariant every i in 0..done {
       if is_voided(@ledger, arrivals[i].place) { is_named(breaches, arrivals[i].index) }
     }
 
-    end = end_of_place(arrivals, start)
-    reign = reign_at(reigns, arrivals[start].place)
-    prove governor(@ledger, arrivals[start].place) == reign.governor
+    reign = reign_at(reigns, here[0].place)
+    prove governor(@ledger, here[0].place) == reign.governor
 
     if reign.governor is some(number) and @ledger[number].kind == :void {
-      indexes = arrivals[start..end].map(arrival => arrival.index)
+      indexes = here.map(arrival => arrival.index)
       breach = Breach { value: items[indexes[0]], indexes, number, reason: @ledger[number].reason }
 
       // These arrivals are the ones that `is_breach_among` asks for.
-      prove are_all_at(items, arrivals, breach.value, breach.indexes, start)
+      prove are_all_at(items, arrivals, breach.value, breach.indexes, done)
       breaches.push(breach)
     }
 
-    start = end
-  }
+    spec done += here.size
+  })
 
   breaches
 }

@@ -21,24 +21,24 @@ fn find_repeats<Value: Owned + Copy + Equal>(
     }
   }
 
-  var repeats = List<Repeat<Value>>(), start = 0
-  while start < arrivals.size {
-    invariant start == 0
-      or start == arrivals.size
-      or arrivals[start - 1].place < arrivals[start].place
-
+  var repeats = List<Repeat<Value>>()
+  spec var done = 0
+  for_each_place(arrivals, here => {
     invariant every repeat in repeats {
-      any i in 0..start { repeat.indexes.first() == arrivals[i].index }
+      any i in 0..done { repeat.indexes.first() == arrivals[i].index }
     }
 
-    end = end_of_place(arrivals, start)
-    if end - start > 1 {
-      indexes = arrivals[start..end].map(arrival => arrival.index)
-      repeats.push(Repeat { value: items[indexes[0]], indexes })
+    if here.size > 1 {
+      indexes = here.map(arrival => arrival.index)
+      repeat = Repeat { value: items[indexes[0]], indexes }
+
+      // These arrivals are the ones that `is_repeat_among` asks for.
+      prove are_all_at(items, arrivals, repeat.value, repeat.indexes, done)
+      repeats.push(repeat)
     }
 
-    start = end
-  }
+    spec done += here.size
+  })
 
   repeats
 }

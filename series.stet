@@ -5,6 +5,7 @@ pub module
 
 part arrivals
 part breaches
+part by_place
 part definitions
 part excuses
 part explanations
