@@ -9,7 +9,7 @@ pub type MissingValues<Value: Owned + Copy + Equal> {
   gaps: List<Span>,
 }
 
-// A report has bounds or a gap that the series it was given to couldn't have.
+// A report doesn't begin and end as the series does, or has a gap that isn't the series' own.
 pub data WrongSeries {}
 
 WrongSeries is Shown {
@@ -24,12 +24,12 @@ pub fn Series.missing_values(self, report: Report<Value>) -> MissingValues<Value
   claim if succeeds { identical(result.value_at, @stepping.value_at) }
 
   // A report on other bounds could leave out values that are missing, or chase ones that aren't.
-  if not @has_bounds_of(report) { fail WrongSeries {} }
+  if not @check_ends_as(report.stretches) { fail WrongSeries {} }
 
   gaps = report.gaps()
 
   // Another series' places would turn into the wrong values, or ones that `value_at` can't make.
-  if not gaps.all(gap => @could_have(gap)) { fail WrongSeries {} }
+  if not gaps.all(gap => @check_is_own(gap)) { fail WrongSeries {} }
 
   spans = gaps.map(gap => gap.places)
   proof reversed_twice(spans)
@@ -37,17 +37,24 @@ pub fn Series.missing_values(self, report: Report<Value>) -> MissingValues<Value
   MissingValues { value_at: @stepping.value_at, gaps: spans.reversed() }
 }
 
-fn Series.has_bounds_of(self, report: Report<Value>) -> Bool {
-  bounds = @bounds else return report.stretches.is_empty()
-  earliest = report.stretches.first() else return false
-  latest = report.stretches[report.stretches.size - 1]
+// Each of these two checks runs the definition that it's named after. They're written apart from
+// those, so that one slip can't change both.
+
+fn Series.check_ends_as(self, stretches: [Stretch<Value>]) -> Bool {
+  claim result == @ends_as(stretches)
+
+  bounds = @bounds else return stretches.is_empty()
+  earliest = stretches.first() else return false
+  latest = stretches[stretches.size - 1]
   earliest.places.first == bounds.first
     and latest.places.last == bounds.last
     and earliest.first == @stepping.value_at(bounds.first)
     and latest.last == @stepping.value_at(bounds.last)
 }
 
-fn Series.could_have(self, gap: Stretch<Value>) -> Bool {
+fn Series.check_is_own(self, gap: Stretch<Value>) -> Bool {
+  claim result == @is_own(gap)
+
   bounds = @bounds else return false
   bounds.has(gap.places.first)
     and bounds.has(gap.places.last)
@@ -103,6 +110,10 @@ pub spec fn Series.ends_as(self, stretches: [Stretch<Value>]) -> Bool {
 }
 
 // Whether the stretch is within the bounds, and its ends are this series' values at its places.
+//
+// This and `ends_as` use `==`, since they describe checks that run, and running code has no other
+// way to compare a user's values. `names_its_ends` uses `identical`, since it describes what an
+// audit stores. The two differ for a NaN, so a series that gives one can refuse its own report.
 pub spec fn Series.is_own(self, stretch: Stretch<Value>) -> Bool {
   @bounds is some(bounds)
     and bounds.first <= stretch.places.first

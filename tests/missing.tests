@@ -73,22 +73,51 @@ test "each series among mixed items has its own missing values" {
   expect north.missing_values(audits.reports["north"]).list() == [2, 3]
   expect south.missing_values(audits.reports["south"]).list() == [10, 15]
 
-  // Both gaps have the same places, so only their values tell them apart.
+  // Both gaps have the same places, but the reports begin and end at different ones.
   expect south.missing_values(audits.reports["north"]) fails WrongSeries {}
 }
 
-test "a report is refused if either end of any gap isn't the series' own" {
+test "a report is refused if its first or last value isn't the series' own" {
+  // With 1 and 9 present, no gap is changed, so only the report's ends can give it away.
   expected = Series(integers(), 1, 9)
-  var report = expected.audit([5])
-  edit gap = report.stretches[each(0, 2)]
+  var report = expected.audit(each([5], [1, 9]))
+  if each(true, false) { report.stretches[0].first += 1 } else { report.stretches[2].last -= 1 }
+  expect expected.missing_values(report) fails WrongSeries {}
+}
+
+test "a report is refused if it goes past either bound, or the series has none" {
+  report = Series(multiples_of(5), 5, 20).audit([])
+  (first, last) = each((10, 20), (5, 15), (11, 14))
+  expect Series(multiples_of(5), first, last).missing_values(report) fails WrongSeries {}
+}
+
+test "a gap is refused if either end isn't the series' own, though the report's ends are" {
+  expected = Series(integers(), 1, 9)
+  var report = expected.audit([1, 5, 9])
+  edit gap = report.stretches[each(1, 3)]
   if each(true, false) { gap.first += 1 } else { gap.last -= 1 }
   expect expected.missing_values(report) fails WrongSeries {}
 }
 
-test "a gap is refused if it reaches outside the bounds, or there are none" {
-  report = Series(multiples_of(5), 5, 20).audit([])
-  (first, last) = each((10, 20), (5, 15), (11, 14))
-  expect Series(multiples_of(5), first, last).missing_values(report) fails WrongSeries {}
+test "a gap at the edge of a report is refused if its inner end isn't the series' own" {
+  expected = Series(integers(), 1, 9)
+  var report = expected.audit([5])
+  if each(true, false) { report.stretches[0].last -= 1 } else { report.stretches[2].first += 1 }
+  expect expected.missing_values(report) fails WrongSeries {}
+}
+
+fn square_place(number: Int) -> Place {
+  if [0, 1, 4, 9].find(number) is some(place) { :at(place) } else { :nowhere }
+}
+
+fn square(place: Int) -> Int { place * place }
+
+test "a gap is refused if only its values tell it from the series' own" {
+  // Both have 0 at place 0 and 9 at place 3, so they accept each other's reports that have no gap.
+  squares = Series(Stepping { place_of: square_place, value_at: square }, 0, 9)
+  triples = Series(multiples_of(3), 0, 9)
+  expect triples.missing_values(squares.audit([0, 1, 4, 9])).list().is_empty()
+  expect triples.missing_values(squares.audit([0, 9])) fails WrongSeries {}
 }
 
 test "a gap outside the bounds is refused, even in a report that begins and ends rightly" {
