@@ -1,10 +1,15 @@
 # series
-Finds gaps, repeats and strays in items that should follow a regular series, such as invoice
-numbers, daily reports or numbered photographs. You give it the functions between your values and
-their places in the series. An audit never lists the absent values, so a gap of a billion costs no
-more than a gap of one. If you want to chase them, you can go through them one at a time afterward.
+This package finds the gaps, repeats and strays in items that should follow a regular series, such
+as invoice numbers, daily reports or numbered photographs. You say which values you expect and which
+may be absent, and an *audit* compares your items with that. An audit never lists the absent values,
+so a gap of a billion costs no more than a gap of one. If you want to chase them, you can go through
+them one at a time afterward.
 
-Add it with `stet add PATH/TO/THIS/FOLDER you/series`, and then:
+## Running an audit
+Add the package to your program with `stet add PATH/TO/THIS/FOLDER you/series`. Then write the two
+functions that number your values, make a `Series` with the first and last values that you expect,
+and call its `audit`. This program expects invoices 1 to 999, of which two were spoiled, and prints
+what's shown below it.
 
 ```stet
 import you/series { Place, Series, Stepping }
@@ -22,7 +27,10 @@ fn main() {
 
   report = expected.audit(["INV-002", "INV-001", "INV-009", "INV-002", "INV-7"])
   for gap in report.gaps() { Console.print("missing {gap.first} to {gap.last}") }
-  for run in report.explanations { Console.print("{run.first} to {run.last}: {run.reason}") }
+  for explanation in report.explanations {
+    Console.print("{explanation.first} to {explanation.last}: {explanation.reason}")
+  }
+
   for breach in report.breaches { Console.print("{breach.value} was voided, but came") }
   for repeat in report.repeats { Console.print("{repeat.value} came {repeat.indexes.size} times") }
   for stray in report.strays { Console.print("{stray.value} is {stray.reason}") }
@@ -41,8 +49,9 @@ INV-7 is off_step
 missing day, and several cameras at once.
 
 ## Your stepping functions
-The values of a series have consecutive Ints as their places. `value_at(n)` returns the value at
-place `n`, and `place_of(value)` returns one of these:
+The values of a series are numbered by consecutive Ints, which are called their *places*. A
+`Stepping` holds your two functions between them. `value_at(n)` returns the value at place `n`, and
+`place_of(value)` returns one of these:
 
 | Place | Means |
 |-|-|
@@ -52,6 +61,82 @@ place `n`, and `place_of(value)` returns one of these:
 
 `place_of(value_at(n))` has to be `:at(n)`. `value_at` is only asked about places within the bounds,
 and the ends of the ranges that you give.
+
+## Saying what you expect
+| Call | What it does |
+|-|-|
+| `Series(stepping, first, last)` | It expects every value from `first` to `last`. Those are its *bounds*, and both are included. |
+| `expected.excuse(first, last, reason)` | It gives a `:plain` excuse, which says that those values needn't come. |
+| `expected.void(first, last, reason)` | It gives a `:void`, which is an excuse that says that those values mustn't come. |
+
+Each of these fails with a `RangeError` if the ends are backward, as 1 to 0 is, or if one has no
+place. Two ends that fall between the same two steps take in nothing, and that's the only way to
+expect nothing.
+
+A reason is any text, and is empty if you leave it out. Excuses may overlap, or reach outside the
+bounds. Of the excuses that cover a value, one *governs* it: a void outranks a plain one, and within
+a kind the last one given wins.
+
+A series numbers its accepted excuses from 0, both kinds together, even if they take in nothing.
+`expected.ledger` lists them in that order. `expected.excuses` lists just the places of those that
+take anything in.
+
+## Reading a report
+`expected.audit(items)` takes the items in any order, and returns a report. It gives each expected
+value one status. A value is `:present` if it arrived, even if it was excused or voided. It's
+`:excused` if it didn't arrive and an excuse of either kind covers it, and otherwise it's
+`:missing`. A *stretch* is as many consecutive values as have the same status, and a *gap* is a
+stretch of missing values.
+
+| Field or call | What it gives |
+|-|-|
+| `report.is_clean()` | It's true if there's no gap, repeat, stray or breach. Idle excuses don't count. |
+| `report.stretches` | These hold all the expected values, in order. Each has a `status`, `first`, `last`, `places` and `size()`. |
+| `report.present()`, `excused()`, `gaps()` | Each returns the stretches of one status. |
+| `report.count(status)` | It counts the values that have that status. Counts and sizes are i128s, since a series can span every Int. |
+| `report.first_gap(size)`, `tightest_gap(size)` | They return the earliest or the smallest gap of at least that many values, if there is one. A tie goes to the earlier gap. |
+| `report.repeats` | A *repeat* is an expected `value` that came more than once. It has the `indexes` of its items. |
+| `report.strays` | A *stray* is an item that isn't an expected value. It has a `value`, an `index` and a `reason`, which is `:off_step` or `:out_of_bounds`. |
+| `report.breaches` | A *breach* is an expected `value` that came though it was voided. It has the `indexes` of its items, and the governing void's `number` and `reason`. They're in series order. |
+| `report.explanations` | These hold the excused values, in order. An *explanation* is as many consecutive ones as have the same governing `kind` and `reason`. It also has a `first`, `last`, `places` and `size()`. |
+| `report.totals` | Each has the `count` of excused values for one `reason`, of either kind. They're in the order that the reasons first appear in the explanations. |
+| `report.idle_excuses` | A plain excuse is *idle* if it covers no absent expected value, and a void is if it covers no expected value. Each has its `number`, `kind` and `reason`. |
+
+## Going through the missing values
+`expected.missing_values(report)` returns an iterator over the values in the report's gaps, in
+order, for a `for` loop or `.list()`. Call it again to start over. The values are the report's, even
+if the series has had more excuses since.
+
+It fails with `WrongSeries` if the report's first or last expected value isn't this series', or if a
+gap is outside this series' bounds or its ends aren't this series' values.
+
+**Series that are numbered alike and have the same bounds can't be told apart,** as with two
+cameras' rolls. If you give one the other's report, you get the other's missing values, and no
+error.
+
+## Auditing several series at once
+`audit_each(series_by_name, items)` audits mixed items, each of which is a `(name, value)`. Its
+`reports` has one for each series, by name, even if none of its items came. Its `unknown` has the
+indexes of the items that name no series. Every index is a position in the mixed items. To go
+through the missing values, ask each series about its own report:
+
+```stet
+audits = series.audit_each(series_by_name, items)
+for name, expected in series_by_name {
+  for value in expected.missing_values(audits.reports[name]) { Console.print("{name}: {value}") }
+}
+```
+
+## What it costs
+An audit costs about as much as sorting the items and the excuses. A million of each take about half
+a second and 360 MB, or a second and 430 MB if they all overlap and have reasons. Each explanation
+and breach holds its own copy of its reason. `audit_each` passes over the mixed items once to group
+them, and takes under a second for 2,000,000 items in 200,000 series.
+
+Each call of `missing_values` first checks the report's bounds, and both ends of every gap, which
+takes work in step with its stretches. After that, a missing value is only made when you reach it,
+so you can leave the loop early however wide the gaps are. `.list()` holds them all, so look at
+`report.count(:missing)` first if there may be many.
 
 ### Sharing a table
 If your stepping functions hold a table, such as a calendar, each series gets its own copy of it,
@@ -94,59 +179,12 @@ fn main() {
 2000 of 2000 shops have 1 day present and 30 missing
 ```
 
-## Calls
-| Call | What it does |
-|-|-|
-| `Series(stepping, first, last)` | Expects every value from `first` to `last`, both included. It fails with a `RangeError` if their places are backward or one has none. |
-| `expected.excuse(first, last, reason)` | Gives a `:plain` excuse: those values needn't come. It fails in the same way. The reason is any text, and is empty if you leave it out. Excuses may overlap, or reach outside the bounds. |
-| `expected.void(first, last, reason)` | The same, but the excuse is a `:void`: those values mustn't come. |
-| `expected.audit(items)` | Returns a report on items in any order. |
-| `audit_each(series_by_name, items)` | Audits `(name, value)` items. It returns `reports` by name, and the indexes of the items whose name is `unknown`. |
-| `expected.missing_values(report)` | Returns an iterator over the values in the report's gaps, in order, for a `for` loop or `.list()`. Call it again to start over. It fails with `WrongSeries` if the report's first or last expected value isn't this series', or if a gap is outside this series' bounds or its ends aren't this series' values. |
-| `report.stretches` | All the expected values, in order, as stretches with a `status`, `first`, `last`, `places` and `size()`. |
-| `report.present()`, `excused()`, `gaps()` | The stretches of one status. An excused value that arrives anyway is present. |
-| `report.count(status)` | How many values are `:present`, `:excused` or `:missing`. Counts and sizes are i128s, since a series can span every Int. |
-| `report.repeats` | Each expected `value` that came more than once, with the `indexes` of its items. |
-| `report.strays` | Each item that's `:off_step` or `:out_of_bounds`, with its `value`, `index` and `reason`. |
-| `report.explanations` | The excused values, in order, as the widest runs that have one governing `kind` and `reason`. Each has a `first`, `last`, `places` and `size()`. |
-| `report.totals` | The `count` of excused values for each `reason`, of either kind, in the order that they first appear in the explanations. |
-| `report.breaches` | Each expected `value` that came though it was voided, in order, with the `indexes` of its items and the governing void's `number` and `reason`. It still counts as present. |
-| `report.idle_excuses` | The `number`, `kind` and `reason` of each plain excuse that covers no absent expected value, and each void that covers no expected value. |
-| `report.is_clean()` | Whether there's no gap, repeat, stray or breach. Idle excuses don't count. |
-| `report.first_gap(size)`, `tightest_gap(size)` | The earliest or the smallest gap of at least that many values, if there is one. A tie goes to the earlier gap. |
-
-Among mixed items, ask each series about its own report:
-
-```stet
-audits = series.audit_each(series_by_name, items)
-for name, expected in series_by_name {
-  for value in expected.missing_values(audits.reports[name]) { Console.print("{name}: {value}") }
-}
-```
-
-**Series that are numbered alike and have the same bounds can't be told apart,** as with two
-cameras' rolls. If you give one the other's report, you get the other's missing values, and no
-error.
-
-Each call first checks the report's bounds, and both ends of every gap, which takes work in step
-with its stretches. After that, a missing value is only made when you reach it, so you can leave the
-loop early however wide the gaps are. `.list()` holds them all, so look at `report.count(:missing)`
-first if there may be many.
-
-A series numbers its accepted excuses from 0, both kinds together, and `expected.ledger` lists them
-in that order. Of the excuses that cover a value, one *governs* it: a void outranks a plain one, and
-within a kind the last one given wins.
-
-An audit costs about as much as sorting the items and the excuses. A million of each take about half
-a second and 360 MB, or a second and 430 MB if they all overlap and have reasons. Each explanation and
-breach holds its own copy of its reason. `audit_each` passes over the mixed items once to group them,
-and takes under a second for 2,000,000 items in 200,000 series.
-
 ## What's proved
-These hold for Int values and names, if your stepping functions are right.
-[Where the proofs stop](#where-the-proofs-stop) covers other types, and functions that are wrong.
+Stet proves the rules below for every input, where the values and names are Ints and your stepping
+functions are right. [Where the proofs stop](#where-the-proofs-stop) covers other types, and
+functions that are wrong.
 
-Of one audit:
+These hold of one audit:
 - Every expected value is in exactly one stretch, and the three counts add up to the number expected.
 - A value is present if it arrived, excused if it didn't and an excuse covers it, and otherwise
   missing. So no gap holds an excused value or one that arrived, and a lost value is always in a gap.
@@ -171,7 +209,7 @@ Of one audit:
   or smaller, respectively. A tie goes to the earlier gap.
 - There are at most two stretches for each item and excuse, plus one, however wide the gaps are.
 
-Of `audit_each`:
+These hold of `audit_each`:
 - There's a report for each expected series, in the order given, and for no other. It's the report
   that `audit` gives for that series' own items, apart from its indexes. So all of the above holds
   for each series, and one series' item never fills another's gap.
@@ -179,7 +217,7 @@ Of `audit_each`:
   that's meant.
 - `unknown` lists exactly the items that name no expected series, in order.
 
-Of `missing_values`:
+These hold of `missing_values`:
 - A series never refuses a report from its own `audit`. A loop then meets exactly the expected
   values that didn't arrive and weren't excused or voided, each once and in series order, as
   `value_at` writes them.
@@ -190,7 +228,7 @@ Of `missing_values`:
   last expected values, or it has a gap that's outside the bounds, or whose ends aren't this series'
   values. Otherwise you get the values in that report's gaps, in order.
 
-Of the rest:
+These hold of bounds, excuses and the calls in general:
 - Bounds and excuses take in exactly the values from one end to the other. Two ends between the same
   two steps, such as a Saturday and the next day, are accepted in either order and take in nothing.
 - They're refused exactly when their ends are backward or one has no place, with the `RangeError`
@@ -224,18 +262,21 @@ Of the rest:
   that its methods read it rightly.
 
 ## What's only tested
-- That a program that uses the package can be released, and then gives the right answers. The
-  scripts in test/ and slow/ add it to fresh programs, and release them. They include both whole
-  examples above, and one that makes every call, for five kinds of values and names, with and
-  without claims of its own. For texts, it's also released under `must not panic` and `must
-  terminate`.
-- The running time. The scripts in test/ audit a million items and excuses in six shapes, call each
-  of a report's methods on two million stretches, audit 2,000,000 items in 200,000 series in three
-  shapes, and try gaps, excuses and voids of every power of two up to 2^60. Five more shapes have
-  reasons or voids, up to a million of them. Three go through missing values: all those of two
-  million gaps, all of one gap of a hundred million, and the first of gaps as wide as 2^60. Each has
-  20 s of CPU time, which catches work that grows with the square of the input, or with widths of
-  millions, but not a slowdown of a few times.
-- The wording of a `RangeError`'s message.
+- It's only tested that a program that uses the package can be released, and then gives the right
+  answers. The scripts in test/ and slow/ add it to fresh programs, and release them. They include
+  both whole examples above, and one that makes every call, for five kinds of values and names, with
+  and without claims of its own. For texts, it's also released under `must not panic` and
+  `must terminate`.
+- The running time is only tested. The scripts in test/ audit a million items and excuses in six
+  shapes, call each of a report's methods on two million stretches, audit 2,000,000 items in 200,000
+  series in three shapes, and try gaps, excuses and voids of every power of two up to 2^60. Five
+  more shapes have reasons or voids, up to a million of them. Three go through missing values: all
+  those of two million gaps, all of one gap of a hundred million, and the first of gaps as wide as
+  2^60. Each has 20 s of CPU time, which catches work that grows with the square of the input, or
+  with widths of millions, but not a slowdown of a few times.
+- The wording of the errors' messages is only tested.
 
 The figures for memory were measured by hand, and no test checks them.
+
+To change the package, start with [AGENTS.md](AGENTS.md), which says where the code, the laws and
+the tests are.

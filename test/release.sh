@@ -13,7 +13,7 @@ readme_block() {
     in_section && in_block' README.md
 }
 
-for heading in "# series" "### Sharing a table"; do
+for heading in "## Running an audit" "### Sharing a table"; do
   new_caller
   readme_block "$heading" stet > "$src/main.stet"
   release_caller "README.md, $heading" <(readme_block "$heading" text)
