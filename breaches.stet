@@ -17,7 +17,7 @@ fn Series.find_breaches(
   claim are_breaches_among(@ledger, items, arrivals, result)
 
   var breaches = List<Breach<Value>>()
-  spec var done = 0
+  spec var done = 0  // How many of the arrivals have been visited.
   for_each_place(arrivals, here => {
     // Each breach so far is a real one, and began among the arrivals that are done.
     invariant every breach in breaches { is_breach_among(@ledger, items, arrivals, breach) }

@@ -22,7 +22,7 @@ fn find_repeats<Value: Owned + Copy + Equal>(
   }
 
   var repeats = List<Repeat<Value>>()
-  spec var done = 0
+  spec var done = 0  // How many of the arrivals have been visited.
   for_each_place(arrivals, here => {
     invariant every repeat in repeats {
       any i in 0..done { repeat.indexes.first() == arrivals[i].index }
