@@ -103,6 +103,7 @@ internal fn divide(bounds: Span, arrived: [Int], excuses: [Span]) -> List<Run> {
     while next_arrival < arrived.size and arrived[next_arrival] < start { next_arrival += 1 }
 
     while next_excuse < excuses.size and excuses[next_excuse].last < start {
+      // An excuse that reaches `start` is never passed over, even if later ones end sooner.
       invariant every i in 0..next_excuse { excuses[i].last < start }
 
       next_excuse += 1

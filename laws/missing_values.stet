@@ -28,6 +28,7 @@ pub fn nobody_is_chased_in_vain(expected: Series<Int>, items: [Int]) -> List<Int
     }
   }
 
+  // The lost places are all different, so their values are too.
   proof lost_places_rise(expected, items)
   a_loop_meets_exactly_what_was_lost(expected, items)
 }
